@@ -1,0 +1,48 @@
+// A time entry, and what it's worth at the firm's rate and at the client's.
+import time { Date }
+import ./shares { Cents }
+
+pub table Seniority | label: Str {
+  partner           | "Partner"
+  senior            | "Senior associate"
+  associate         | "Associate"
+  trainee           | "Trainee"
+  paralegal         | "Paralegal"
+}
+
+// Hundredths of an hour. An entry covers a day at most.
+pub type Hundredths = Int where 1 <= it <= 2400
+
+// Cents an hour.
+pub type Rate = Int where 0 <= it <= 10_000_000
+
+// `partner` is the partner in charge of the matter.
+pub data Matter { client: Text, title: Text, partner: Text }
+
+pub data Entry {
+  key id: Text,
+  date: Date,
+  matter: Matter,
+  person: Text,
+  seniority: Seniority,
+  task: Text,
+  note: Text,
+  time: Hundredths,
+  standard_rate: Rate,
+  agreed_rate: Rate,
+} where agreed_rate <= standard_rate
+
+pub fn Entry.standard_value(self) -> Cents { value_of(@time, @standard_rate) }
+
+pub fn Entry.agreed_value(self) -> Cents {
+  claim result <= @standard_value()
+
+  value_of(@time, @agreed_rate)
+}
+
+fn value_of(hundredths: Hundredths, rate: Rate) -> Cents {
+  // It's the nearest cent, and a half goes up.
+  claim -50 < result * 100 - hundredths * rate <= 50
+
+  (hundredths * rate + 50) / 100
+}
