@@ -16,6 +16,9 @@ pub type Hundredths = Int where 1 <= it <= 2400
 // Cents an hour.
 pub type Rate = Int where 0 <= it <= 10_000_000
 
+// At a dollar an hour, even the shortest entry is worth a cent, and can take a share of a fee.
+pub const least_standard_rate = 1_00
+
 // `partner` is the partner in charge of the matter.
 pub data Matter { client: Text, title: Text, partner: Text }
 
@@ -30,9 +33,13 @@ pub data Entry {
   time: Hundredths,
   standard_rate: Rate,
   agreed_rate: Rate,
-} where agreed_rate <= standard_rate
+} where standard_rate >= least_standard_rate and agreed_rate <= standard_rate
 
-pub fn Entry.standard_value(self) -> Cents { value_of(@time, @standard_rate) }
+pub fn Entry.standard_value(self) -> Cents {
+  claim result > 0
+
+  value_of(@time, @standard_rate)
+}
 
 pub fn Entry.agreed_value(self) -> Cents {
   claim result <= @standard_value()
