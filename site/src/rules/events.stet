@@ -1,0 +1,132 @@
+// Carries each cut, payment and write-off on a bill back to the entries on it.
+import time { Date }
+import ./flow { LossKind }
+import ./shares { Cents, is_proportional, share_out }
+import ./trails { Loss, Trail }
+
+pub type Action =
+  | aimed_cut(entry: Text, approver: Text)
+  | general_cut(approver: Text)
+  | write_off(approver: Text)
+  | payment
+
+pub data Event { date: Date, action: Action, cents: Cents, note: Text = "" } where cents > 0
+
+pub type Refusal = more_than_owed(Cents) | no_such_entry | no_such_bill | out_of_order
+
+pub fn total_owed(lines: [Trail]) -> Cents { lines.sum(line => line.flow.owed) }
+
+// The line has lost `cents` of what was owed on it, in this way and no other.
+spec fn has_lost(was: Trail, now: Trail, kind: LossKind, approver: Str) -> Bool {
+  cents = was.flow.owed - now.flow.owed
+  now.flow.lost.to(kind) == was.flow.lost.to(kind) + cents
+    and now.flow.lost.sum() == was.flow.lost.sum() + cents
+    and now.flow.cash == was.flow.cash
+    and (cents == 0 or now.losses.last() is some(loss) and loss.approver == approver)
+}
+
+// What's owed has fallen by `cents` in all, and on each line in proportion to what it owed.
+spec fn is_shared(was: [Trail], now: [Trail], cents: Int) -> Bool {
+  whole = was.sum(line => line.flow.owed)
+  now.size == was.size
+    and now.sum(line => line.flow.owed) == whole - cents
+    and every i, line in was {
+      is_proportional(line.flow.owed - now[i].flow.owed, cents, line.flow.owed, whole)
+    }
+}
+
+pub spec fn is_same_work(was: [Trail], now: [Trail]) -> Bool {
+  now.size == was.size
+    and every i, line in was { now[i].entry == line.entry and now[i].bill == line.bill }
+}
+
+pub fn apply(edit lines: List<Trail>, event: Event) fails Refusal {
+  proved require every line in lines { line.bill is not none }
+  claim is_same_work(old lines, lines)
+  claim if fails { lines == old lines }
+
+  // A cut that's aimed at one entry stays there.
+  claim if succeeds and event.action is :aimed_cut(id, approver) {
+    every i, line in old lines {
+      if line.entry.id == id {
+        has_lost(line, lines[i], :aimed_cut, approver)
+      } else {
+        lines[i] == line
+      }
+    }
+  }
+
+  // Anything else is shared.
+  claim if succeeds and event.action is not :aimed_cut(_, _) {
+    is_shared(old lines, lines, event.cents)
+  }
+
+  match event.action {
+    :aimed_cut(id, approver) => cut_one(edit lines, id, approver, event.cents)
+    :general_cut(approver) => cut_all(edit lines, :general_cut, approver, event.cents)
+    :write_off(approver) => cut_all(edit lines, :write_off, approver, event.cents)
+    :payment => pay(edit lines, event.cents)
+  }
+}
+
+fn cut_one(edit lines: List<Trail>, id: Str, approver: Str, cents: Cents) fails Refusal {
+  proved require every line in lines { line.bill is not none }
+  spec target = (old lines).find_where(line => line.entry.id == id)
+  claim succeeds == (target is some(at) and cents <= (old lines)[at].flow.owed)
+  claim if succeeds and target is some(at) {
+    lines[at].flow.owed == (old lines)[at].flow.owed - cents
+      and has_lost((old lines)[at], lines[at], :aimed_cut, approver)
+  }
+
+  found = lines.find_where(line => line.entry.id == id) else fail Refusal.no_such_entry
+  if cents > lines[found].flow.owed { fail Refusal.more_than_owed(lines[found].flow.owed) }
+  lines[found].lose(Loss { kind: :aimed_cut, approver, cents })
+}
+
+fn cut_all(edit lines: List<Trail>, kind: LossKind, approver: Str, cents: Cents) fails Refusal {
+  proved require cents > 0 and every line in lines { line.bill is not none }
+  claim succeeds == (cents <= (old lines).sum(line => line.flow.owed))
+  claim is_same_work(old lines, lines)
+  claim if fails { lines == old lines } else { is_shared(old lines, lines, cents) }
+  claim every i, line in old lines { has_lost(line, lines[i], kind, approver) }
+
+  shares = shares_of(lines, cents)
+  for at, share in shares {
+    invariant lines.sum(it => it.flow.owed)
+      == (old lines).sum(it => it.flow.owed) - shares[..at].sum()
+    invariant every i in at..lines.size { lines[i] == (old lines)[i] }
+    invariant every i in 0..at { (old lines)[i].flow.owed - lines[i].flow.owed == shares[i] }
+    invariant every i in 0..at { has_lost((old lines)[i], lines[i], kind, approver) }
+
+    lines[at].lose(Loss { kind, approver, cents: share })
+  }
+}
+
+// A payment loses nothing. Whatever it leaves unpaid is still owed.
+fn pay(edit lines: List<Trail>, cents: Cents) fails Refusal {
+  proved require cents > 0
+  claim succeeds == (cents <= (old lines).sum(line => line.flow.owed))
+  claim is_same_work(old lines, lines)
+  claim if fails { lines == old lines } else { is_shared(old lines, lines, cents) }
+  claim every i, line in old lines {
+    lines[i].flow.lost == line.flow.lost and lines[i].flow.gain == line.flow.gain
+  }
+
+  shares = shares_of(lines, cents)
+  for at, share in shares { lines[at].collect(share) }
+}
+
+fn shares_of(lines: [Trail], cents: Cents) -> List<Cents> fails Refusal {
+  proved require cents > 0
+  spec whole = lines.sum(line => line.flow.owed)
+  claim succeeds == (cents <= whole)
+  claim if succeeds {
+    result.size == lines.size and result.sum() == cents and every i, line in lines {
+      result[i] <= line.flow.owed and is_proportional(result[i], cents, line.flow.owed, whole)
+    }
+  }
+
+  owed = total_owed(lines)
+  if cents > owed { fail Refusal.more_than_owed(owed) }
+  share_out(cents, lines.map(line => line.flow.owed))
+}
