@@ -1,0 +1,49 @@
+// All that a firm has recorded. An entry is kept on its bill, so it can't be on two of them.
+import time { Date, YearMonth }
+import ./bills { Bill, unbilled_trails }
+import ./entries { Entry }
+import ./events { Event, Refusal }
+import ./trails { Trail }
+
+pub data Books { bills: List<Bill> = [], unbilled: List<Entry> = [] }
+
+pub fn Books.entries(self) -> List<Entry> { @unbilled + @bills.flat_map(bill => bill.entries) }
+
+// Where all of the work stood at the end of `day`.
+pub fn Books.trails(self, day: Date) -> List<Trail> {
+  // Each entry that had been recorded by then is there, and only once.
+  spec recorded = @unbilled + @bills.flat_map(bill => bill.entries)
+  claim result.map(trail => trail.entry) == recorded.filter(entry => entry.date <= day)
+
+  var found = unbilled_trails(@unbilled, day)
+  for at, bill in @bills {
+    invariant found.map(trail => trail.entry)
+      == (@unbilled + @bills[..at].flat_map(it => it.entries)).filter(entry => entry.date <= day)
+
+    found.append(bill.trails(day))
+  }
+
+  found
+}
+
+pub fn Books.bill(self, number: Str) -> read Bill? {
+  @bills.first_where(bill => bill.terms.number == number)
+}
+
+pub fn Books.record(edit self, number: Str, event: Event) fails Refusal {
+  claim if fails { self == old self }
+
+  at = @bills.find_where(bill => bill.terms.number == number) else fail Refusal.no_such_bill
+  @bills[at].record(event)
+}
+
+// The months in which anything happened, in order.
+pub fn Books.months(self) -> List<YearMonth> {
+  var found = Set.of(@entries().map(entry => entry.date.year_month()))
+  for bill in @bills {
+    found.add(bill.terms.issued.year_month())
+    for event in bill.events { found.add(event.date.year_month()) }
+  }
+
+  found.keys().sorted()
+}
