@@ -1,0 +1,58 @@
+// Picks out some of the work, by client, partner, task and so on.
+import ./entries { Entry }
+import ./trails { Trail }
+
+pub table Dimension | label: Str {
+  client            | "Client"
+  partner           | "Partner"
+  task              | "Task"
+  seniority         | "Seniority"
+  person            | "Done by"
+  month             | "Month"
+}
+
+// The name of the group that an entry is in.
+pub fn Dimension.of(self, entry: Entry) -> Text {
+  match self {
+    :client => entry.matter.client
+    :partner => entry.matter.partner
+    :task => entry.task
+    :seniority => entry.seniority.label
+    :person => entry.person
+    :month => "{entry.date.year_month()}"
+  }
+}
+
+pub data Choice { dimension: Dimension, name: Text }
+
+pub data Filter { choices: List<Choice> = [] }
+
+// Two choices in one dimension widen the filter, and choices in different dimensions narrow it.
+pub fn Filter.allows(self, entry: Entry) -> Bool {
+  @choices.all(choice => @choices.has(Choice {
+    dimension: choice.dimension,
+    name: choice.dimension.of(entry),
+  }))
+}
+
+pub fn Filter.select(self, trails: [Trail]) -> List<Trail> {
+  trails.filter(trail => @allows(trail.entry))
+}
+
+pub fn Filter.toggle(edit self, choice: Choice) {
+  if @choices.has(choice) {
+    @choices.retain(other => other != choice)
+  } else {
+    @choices.push(choice)
+  }
+}
+
+// A chart leaves out its own dimension, so that its other bars stay to be compared and chosen.
+pub fn Filter.without(self, dimension: Dimension) -> Filter {
+  Filter { choices: @choices.filter(choice => choice.dimension != dimension) }
+}
+
+// Whether this group is left out because others in its dimension were chosen.
+pub fn Filter.passes_over(self, choice: Choice) -> Bool {
+  @choices.any(other => other.dimension == choice.dimension) and not @choices.has(choice)
+}
