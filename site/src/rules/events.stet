@@ -1,5 +1,6 @@
 // Carries each cut, payment and write-off on a bill back to the entries on it.
 import time { Date }
+import ./figures { money }
 import ./flow { LossKind }
 import ./shares { Cents, is_proportional, share_out }
 import ./trails { Loss, Trail }
@@ -13,6 +14,15 @@ pub type Action =
 pub data Event { date: Date, action: Action, cents: Cents, note: Text = "" } where cents > 0
 
 pub type Refusal = more_than_owed(Cents) | no_such_entry | no_such_bill | out_of_order
+
+pub fn Refusal.reason(self) -> Text {
+  match self {
+    :more_than_owed(owed) => "only {money(owed)} is still owed on it"
+    :no_such_entry => "that entry isn't on this bill"
+    :no_such_bill => "there's no such bill"
+    :out_of_order => "it's dated too early for this bill"
+  }
+}
 
 pub fn total_owed(lines: [Trail]) -> Cents { lines.sum(line => line.flow.owed) }
 

@@ -1,0 +1,87 @@
+// The books as one CSV sheet: its columns, its kinds of row, and how a cell is read.
+import csv
+import time { Date }
+import unicode
+import ../rules/figures { read_hundredths }
+import ../rules/shares { Cents }
+
+pub type Column =
+  | record
+  | date
+  | bill
+  | entry
+  | client
+  | matter
+  | partner
+  | person
+  | seniority
+  | task
+  | hours
+  | standard_rate
+  | agreed_rate
+  | amount
+  | approver
+  | note
+
+pub table Record | label: Str {
+  time           | "time"
+  bill           | "bill"
+  aimed_cut      | "entry cut"
+  general_cut    | "general cut"
+  payment        | "payment"
+  write_off      | "write-off"
+}
+
+pub data Problem { message: Text }
+
+// `number` is the one that a spreadsheet shows beside the row. There's a cell for each Column.
+pub type Row { number: Int, cells: List<Text> }
+
+pub fn read_rows(text: Str) -> List<Row> fails Problem {
+  parse(text) catch csv.ParseError(e) { fail Problem { message: "It isn't valid CSV ({e})." } }
+}
+
+fn parse(text: Str) -> List<Row> {
+  var reader = csv.named_reader(text, csv.guess_separator(text)), rows = List<Row>()
+  reader.rename_columns(name => name.trim().lower_ascii())
+  if not reader.names.has("record") {
+    fail Problem { message: "Its first row has no column named record." }
+  }
+
+  while reader.next() {
+    cells =
+      Column.all.map(column => csv.unescape_formula(unicode.trim(reader.get(column.name) else "")))
+    if cells.any(cell => not cell.is_empty()) {
+      rows.push(Row { number: reader.row_number, cells })
+    }
+  }
+
+  rows
+}
+
+pub fn Row.problem(self, message: Str) -> Problem {
+  Problem { message: "Row {@number}: {message}." }
+}
+
+pub fn Row.cell(self, column: Column) -> Str { @cells[Int(column)] }
+
+pub fn Row.has(self, column: Column) -> Bool { not @cell(column).is_empty() }
+
+pub fn Row.text(self, column: Column) -> Text fails Problem {
+  if not @has(column) { fail @problem("the {column.name} cell is empty") }
+  @cell(column)
+}
+
+pub fn Row.hundredths(self, column: Column) -> Cents fails Problem {
+  read_hundredths(@text(column))
+    else fail @problem("{column.name} should be a number such as 12.50")
+}
+
+pub fn Row.date(self) -> Date fails Problem {
+  Date.parse(@text(:date)) else fail @problem("the date should be written as 2026-03-31")
+}
+
+pub fn Row.record(self) -> Record fails Problem {
+  Record.all.first_where(it => it.label.equals_no_case_ascii(@cell(:record)))
+    else fail @problem("record should be one of {Record.all.map(it => it.label).join(", ")}")
+}
