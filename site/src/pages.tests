@@ -1,0 +1,18 @@
+// Helpers for the page tests, which compare the page with the table in small_firm.tests.
+import json
+import test_tabs { BrowserTab, css, open_blank_tab }
+import ./small_firm { small_firm }
+import ./state/library { Saved, Sheet }
+
+pub fn open_small_firm() -> BrowserTab {
+  tab = open_blank_tab()
+  tab.store(:local, "books", json.encode(Saved {
+    sheet: Sheet { name: "small.csv", text: small_firm },
+  }))
+
+  tab.visit("/")
+  tab
+}
+
+// Recorded value, gains, losses, what's outstanding, and cash.
+pub fn reconciliation(tab: BrowserTab) -> Text { tab.texts(css(".reconciliation .sum")).join(" ") }

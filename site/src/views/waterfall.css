@@ -1,0 +1,22 @@
+.waterfall { flex: 1; display: grid; grid-template-columns: repeat(11, minmax(0, 1fr)); }
+.column { display: grid; grid-template: minmax(14rem, 1fr) 2.6rem / minmax(0, 1fr); gap: 0; align-items: stretch; padding: 1.5rem 0 0; border-radius: 6px; text-align: center; }
+.column:hover { background: var(--muted); }
+.plot { position: relative; border-bottom: 1px solid var(--input); }
+.bar, .figure, .plot::before { position: absolute; transition: all var(--glide); }
+.bar { inset: auto 14% var(--low); height: max(var(--size), 1px); border-radius: 2px; background: var(--fill); }
+.bar.zero { opacity: 0; }
+.figure { inset: auto 0 calc(var(--low) + var(--size) + 2px); font-size: 0.85rem; font-weight: 600; white-space: nowrap; }
+.name { padding: 0.4rem 0.2rem 0; font-size: 0.78rem; line-height: 1.2; color: var(--muted-foreground); white-space: normal; }
+
+/* This line carries each bar's level across to the next. */
+.column:not(:last-child) .plot::before { content: ""; inset: auto -14% var(--level) 14%; height: 1px; background: var(--input); }
+
+@media (max-width: 48rem) {
+  .waterfall { grid-template-columns: minmax(0, 1fr); }
+  .column { grid-template: 2.2rem / 5rem minmax(0, 1fr); padding: 0 3.9rem 0 0; text-align: left; }
+  .name { order: -1; align-self: center; padding: 0 0.3rem; }
+  .plot { border-bottom: 0; border-left: 1px solid var(--input); }
+  .bar { inset: 14% auto 14% var(--low); width: max(var(--size), 1px); height: auto; }
+  .figure { inset: 50% auto auto calc(var(--low) + var(--size) + 5px); translate: 0 -50%; }
+  .column:not(:last-child) .plot::before { inset: 14% auto -14% var(--level); width: 1px; height: auto; }
+}

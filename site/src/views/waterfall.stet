@@ -1,0 +1,46 @@
+import ../rules/figures { money, percent_of, short_money }
+import ../rules/shares { Cents }
+import ../rules/steps { Bar, Step, waterfall }
+import ../state/dashboard
+
+pub view Waterfall() {
+  live bars = waterfall(dashboard.flow)
+  live peak = @bars.map(bar => bar.to).max() else 0
+
+  <section class="panel">
+    <header>
+      <hgroup><h2>"From standard value to cash"</h2></hgroup>
+    </header>
+    <div class="waterfall">
+      for bar in @bars { <Column bar={bar} peak={@peak}/> }
+    </div>
+  </section>
+}
+
+// The style sheet places the bar, so that it can turn the chart on its side for a phone.
+view Column(bar: Bar, peak: Int) {
+  live cents = bar.step.amount(dashboard.flow)
+
+  <button
+    class="plain column step-{bar.step.name}"
+    aria-label="{bar.step.label}: {money(@cents)}"
+    data-tip="{money(@cents)}. {bar.step.meaning()}"
+    style.--low="{percent_of(min(bar.from, bar.to), peak)}%"
+    style.--size="{percent_of(@cents, peak)}%"
+    style.--level="{percent_of(bar.to, peak)}%"
+  >
+    <span class="plot">
+      <span class="bar" class.zero={@cents == 0}></span>
+      <span class="figure">{signed(bar.step, @cents)}</span>
+    </span>
+    <span class="name">{bar.step.label}</span>
+  </button>
+}
+
+fn signed(step: Step, cents: Cents) -> Text {
+  match step.role {
+    :loss(_) if cents > 0 => "−{short_money(cents)}"
+    :gain if cents > 0 => "+{short_money(cents)}"
+    else => short_money(cents)
+  }
+}
