@@ -1,7 +1,9 @@
 import widgets/tooltips { Tooltips }
 import ./state/dashboard
 import ./state/library
+import ./views/charts { Charts }
 import ./views/reconciliation { Reconciliation }
+import ./views/toolbar { Toolbar }
 import ./views/waterfall { Waterfall }
 
 view Page() {
@@ -11,9 +13,16 @@ view Page() {
       <p>{library.sheet_name else "Harlow & Finch, a made-up law firm"}</p>
     </hgroup>
   </header>
+  <Toolbar/>
   <main>
+    if dashboard.trails.is_empty() {
+      <p class="alert" role="status">
+        "No recorded work matches these filters. Remove one to see more."
+      </p>
+    }
     <Reconciliation flow={dashboard.flow} entry_count={dashboard.trails.size}/>
     <Waterfall/>
+    <Charts/>
   </main>
   <Tooltips/>
 }

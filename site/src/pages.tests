@@ -1,6 +1,7 @@
 // Helpers for the page tests, which compare the page with the table in small_firm.tests.
 import json
 import test_tabs { BrowserTab, css, open_blank_tab }
+import ./rules/steps { Step }
 import ./small_firm { small_firm }
 import ./state/library { Saved, Sheet }
 
@@ -16,3 +17,15 @@ pub fn open_small_firm() -> BrowserTab {
 
 // Recorded value, gains, losses, what's outstanding, and cash.
 pub fn reconciliation(tab: BrowserTab) -> Text { tab.texts(css(".reconciliation .sum")).join(" ") }
+
+pub fn chart(tab: BrowserTab, dimension: Str) -> List<Text> {
+  tab.texts(css(".by-{dimension} .group"))
+}
+
+pub fn choose_bar(tab: BrowserTab, dimension: Str, name: Str) {
+  tab.click(css(".by-{dimension} .name", text: name))
+}
+
+pub fn choose_step(tab: BrowserTab, step: Step) { tab.click(css(".waterfall .step-{step.name}")) }
+
+pub fn chips(tab: BrowserTab) -> List<Text> { tab.texts(css(".toolbar .choice")) }

@@ -1,10 +1,27 @@
 // What the reader has chosen to look at.
+import ../rules/filters { Choice, Filter }
+import ../rules/focus { Focus }
+import ../rules/steps { Step }
 import ../rules/totals { total }
 import ./library
+
+pub var filter = Filter {}
+pub var focus = Focus {}
 
 pub live months = library.books.months()
 pub live last_month = @months.last() else panic("books always have some time in them")
 pub live day = @last_month.last_day()
 
-pub live trails = library.books.trails(@day)
+pub live all_trails = library.books.trails(@day)
+pub live trails = @filter.select(@all_trails)
 pub live flow = total(@trails)
+pub live is_narrowed = @filter != Filter {} or @focus != Focus {}
+
+pub fn toggle(choice: Choice) { @filter.toggle(choice) }
+
+pub fn toggle_step(step: Step) { @focus.toggle_step(step) }
+
+pub fn clear() {
+  @filter = Filter {}
+  @focus = Focus {}
+}

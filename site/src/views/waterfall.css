@@ -1,9 +1,13 @@
 .waterfall { flex: 1; display: grid; grid-template-columns: repeat(11, minmax(0, 1fr)); }
 .column { display: grid; grid-template: minmax(14rem, 1fr) 2.6rem / minmax(0, 1fr); gap: 0; align-items: stretch; padding: 1.5rem 0 0; border-radius: 6px; text-align: center; }
 .column:hover { background: var(--muted); }
+.column[aria-pressed="true"] { background: color-mix(in srgb, var(--tone) 16%, transparent); }
+.column[aria-pressed="true"] .name { color: var(--foreground); font-weight: 600; }
 .plot { position: relative; border-bottom: 1px solid var(--input); }
-.bar, .figure, .plot::before { position: absolute; transition: all var(--glide); }
+.bar, .remaining, .figure, .plot::before { position: absolute; transition: all var(--glide); }
 .bar { inset: auto 14% var(--low); height: max(var(--size), 1px); border-radius: 2px; background: var(--fill); }
+.remaining { inset: auto -14% 0 14%; height: var(--level); pointer-events: none; background: color-mix(in srgb, #47729c 9%, transparent); }
+.step-cash .remaining { display: none; }
 .bar.zero { opacity: 0; }
 .figure { inset: auto 0 calc(var(--low) + var(--size) + 2px); font-size: 0.85rem; font-weight: 600; white-space: nowrap; }
 .name { padding: 0.4rem 0.2rem 0; font-size: 0.78rem; line-height: 1.2; color: var(--muted-foreground); white-space: normal; }
@@ -17,6 +21,7 @@
   .name { order: -1; align-self: center; padding: 0 0.3rem; }
   .plot { border-bottom: 0; border-left: 1px solid var(--input); }
   .bar { inset: 14% auto 14% var(--low); width: max(var(--size), 1px); height: auto; }
+  .remaining { inset: 14% auto -14% 0; width: var(--level); height: auto; }
   .figure { inset: 50% auto auto calc(var(--low) + var(--size) + 5px); translate: 0 -50%; }
   .column:not(:last-child) .plot::before { inset: 14% auto -14% var(--level); width: 1px; height: auto; }
 }

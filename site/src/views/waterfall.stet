@@ -9,7 +9,17 @@ pub view Waterfall() {
 
   <section class="panel">
     <header>
-      <hgroup><h2>"From standard value to cash"</h2></hgroup>
+      <hgroup>
+        <h2>"From standard value to cash"</h2>
+        <p class="caption">
+          if dashboard.focus.step is some(step) {
+            <b>"{step.label}: {money(step.amount(dashboard.flow))}. "</b>
+            {step.meaning()}
+          } else {
+            "Choose a step to see whose work is in it. Hatched bars are still to come, and aren't losses."
+          }
+        </p>
+      </hgroup>
     </header>
     <div class="waterfall">
       for bar in @bars { <Column bar={bar} peak={@peak}/> }
@@ -24,12 +34,15 @@ view Column(bar: Bar, peak: Int) {
   <button
     class="plain column step-{bar.step.name}"
     aria-label="{bar.step.label}: {money(@cents)}"
+    aria-pressed={dashboard.focus.step == bar.step}
     data-tip="{money(@cents)}. {bar.step.meaning()}"
     style.--low="{percent_of(min(bar.from, bar.to), peak)}%"
     style.--size="{percent_of(@cents, peak)}%"
     style.--level="{percent_of(bar.to, peak)}%"
+    on.click={dashboard.toggle_step(bar.step)}
   >
     <span class="plot">
+      <span class="remaining"></span>
       <span class="bar" class.zero={@cents == 0}></span>
       <span class="figure">{signed(bar.step, @cents)}</span>
     </span>

@@ -1,0 +1,32 @@
+// The bar that stays at the top of the window, and says what the page is showing.
+import icons { Icon }
+import ../state/dashboard
+
+pub view Toolbar() {
+  <div class="toolbar">
+    <div class="choices" role="group" aria-label="Filters" tabindex="-1">
+      if dashboard.focus.step is some(step) {
+        <Chip kind="Step" name={step.label} on.remove={dashboard.toggle_step(step)}/>
+      }
+      for choice in dashboard.filter.choices key "{choice.dimension.name} {choice.name}" {
+        <Chip
+          kind={choice.dimension.label}
+          name={choice.name}
+          on.remove={dashboard.toggle(choice)}
+        />
+      }
+      if dashboard.is_narrowed {
+        <button class="ghost small" on.click={dashboard.clear()}>"Clear all"</button>
+      } else {
+        <span class="muted">"Showing the whole firm. Choose any bar to narrow it down."</span>
+      }
+    </div>
+  </div>
+}
+
+view Chip(kind: Str, name: Str, on.remove) {
+  <button class="small choice" aria-label="Remove {kind}: {name}" on.click={on.remove()}>
+    <span><span class="kind">"{kind}: "</span>{name}</span>
+    <Icon name={icons.x}/>
+  </button>
+}
