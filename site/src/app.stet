@@ -2,6 +2,7 @@ import widgets/tooltips { Tooltips }
 import ./state/dashboard
 import ./state/library
 import ./views/charts { Charts }
+import ./views/people { People }
 import ./views/reconciliation { Reconciliation }
 import ./views/toolbar { Toolbar }
 import ./views/waterfall { Waterfall }
@@ -23,6 +24,7 @@ view Page() {
     <Reconciliation flow={dashboard.flow} entry_count={dashboard.trails.size}/>
     <Waterfall/>
     <Charts/>
+    <People/>
   </main>
   <Tooltips/>
 }

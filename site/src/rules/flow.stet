@@ -1,4 +1,5 @@
 // Where the value of some work has gone. Each sum that the page shows is read from a Flow.
+import fields
 import ./shares { Cents }
 
 pub type LossKind = discount | overrun | aimed_cut | general_cut | write_off
@@ -10,6 +11,8 @@ pub data Losses {
   general_cut: Cents = 0,
   write_off: Cents = 0,
 }
+
+pub Losses is fields.Fields
 
 pub fn Losses.to(self, kind: LossKind) -> Cents {
   match kind {

@@ -4,23 +4,42 @@ import ./shares { Cents }
 import ./steps { Step }
 import ./trails { Trail }
 
-// With no step, the charts measure all of the losses.
-pub data Focus { step: Step? = none }
+// With no step, the charts measure all of the losses. With an approver, they measure only the
+// losses which that partner approved.
+pub data Focus { step: Step? = none, approver: Text? = none }
 
 pub data Part { key step: Step, cents: Cents }
 
 pub fn Focus.toggle_step(edit self, step: Step) {
   @step = if @step == step { none } else { step }
+  if step.role is not :loss(_) { @approver = none }
+}
+
+// Only losses are approved, so an approver and any other kind of step displace each other.
+pub fn Focus.toggle_approver(edit self, name: Str) {
+  @approver = if @approver == name { none } else { name }
+  if @step is some(step) and step.role is not :loss(_) { @step = none }
 }
 
 pub fn Focus.steps(self) -> List<Step> {
   if @step is some(step) { [step] } else { LossKind.all.map(kind => Step.of(kind)) }
 }
 
-pub fn Focus.title(self) -> Text { @step?.label else "All losses" }
+pub fn Focus.title(self) -> Text {
+  what = @step?.label else "All losses"
+  if @approver is some(name) { "{what} approved by {name}" } else { what }
+}
+
+// How much of the money in focus is on this trail.
+pub fn Focus.amount(self, trail: Trail) -> Cents { @steps().sum(step => @amount_at(step, trail)) }
+
+pub fn Focus.amount_at(self, step: Step, trail: Trail) -> Cents {
+  :loss(kind) = step.role else return step.amount(trail.flow)
+  trail.losses.sum(loss => if loss.kind == kind and loss.is_by(@approver) { loss.cents } else { 0 })
+}
 
 pub fn Focus.parts(self, trails: [Trail]) -> List<Part> {
-  @steps().map(step => Part { step, cents: trails.sum(trail => step.amount(trail.flow)) })
+  @steps().map(step => Part { step, cents: trails.sum(trail => @amount_at(step, trail)) })
 }
 
 // What a rate is a percentage of. From the bill onward that's only the work that's been billed.

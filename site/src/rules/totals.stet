@@ -1,7 +1,7 @@
 // Adds trails up: all together, by group, and by whoever approved each loss.
 import ./filters { Dimension }
 import ./flow { Flow, LossKind, Losses }
-import ./trails { Trail }
+import ./trails { Loss, Trail }
 
 // Each of the flow's amounts is the sum of that amount over the parts.
 spec fn adds_up(flow: Flow, parts: [Flow]) -> Bool {
@@ -44,25 +44,35 @@ spec fn shown(people: Map<Text, Losses>, kind: LossKind) -> Int {
   people.values().sum(losses => losses.to(kind))
 }
 
-spec fn lost(trails: [Trail], kind: LossKind) -> Int {
-  trails.sum(trail => trail.flow.lost.to(kind))
+spec fn counted(losses: [Loss], kind: LossKind, approver: Text?) -> Int {
+  losses.sum(loss => if loss.kind == kind and loss.is_by(approver) { loss.cents } else { 0 })
 }
 
-pub fn losses_by_person(trails: [Trail], lens: Lens) -> Map<Text, Losses> {
+spec fn lost(trails: [Trail], kind: LossKind, approver: Text?) -> Int {
+  trails.sum(trail => counted(trail.losses, kind, approver))
+}
+
+// With `only_by`, it leaves out the losses that anyone else approved.
+pub fn losses_by_person(trails: [Trail], lens: Lens, only_by: Text? = none) -> Map<Text, Losses> {
   // The switch moves losses between people, and never changes their total.
-  claim every kind: LossKind { shown(result, kind) == lost(trails, kind) }
+  claim every kind: LossKind { shown(result, kind) == lost(trails, kind, only_by) }
+  claim if only_by is none {
+    every kind: LossKind {
+      shown(result, kind) == trails.sum(trail => trail.flow.lost.to(kind))
+    }
+  }
 
   var found = Map<Text, Losses>()
   for at, trail in trails {
-    invariant every kind: LossKind { shown(found, kind) == lost(trails[..at], kind) }
+    invariant every kind: LossKind { shown(found, kind) == lost(trails[..at], kind, only_by) }
 
     for done, loss in trail.losses {
       invariant every kind: LossKind {
         shown(found, kind)
-          == lost(trails[..at], kind)
-            + trail.losses[..done].sum(it => if it.kind == kind { it.cents } else { 0 })
+          == lost(trails[..at], kind, only_by) + counted(trail.losses[..done], kind, only_by)
       }
 
+      if not loss.is_by(only_by) { continue }
       name = match lens {
         :worker => trail.entry.person
         :approver => loss.approver

@@ -1,7 +1,6 @@
 import ./entries { Entry }
 import ./filters { Choice, Filter }
 import ./helpers { entry }
-import ./trails { Loss }
 
 fn cut(person: Str, task: Str, approver: Str, cents: Int) -> Trail {
   var trail = Trail.billed(Entry { ..entry(person, 100), person, task }, "B-1")

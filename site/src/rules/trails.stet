@@ -5,6 +5,9 @@ import ./shares { Cents }
 
 pub data Loss { kind: LossKind, approver: Text, cents: Cents }
 
+// With no approver, any loss counts.
+pub fn Loss.is_by(self, approver: Text?) -> Bool { approver is none or approver == @approver }
+
 pub type Trail {
   pub readonly entry: Entry,
   pub readonly bill: Text?,

@@ -21,6 +21,8 @@ pub fn toggle(choice: Choice) { @filter.toggle(choice) }
 
 pub fn toggle_step(step: Step) { @focus.toggle_step(step) }
 
+pub fn toggle_approver(name: Str) { @focus.toggle_approver(name) }
+
 pub fn clear() {
   @filter = Filter {}
   @focus = Focus {}

@@ -8,6 +8,9 @@ pub view Toolbar() {
       if dashboard.focus.step is some(step) {
         <Chip kind="Step" name={step.label} on.remove={dashboard.toggle_step(step)}/>
       }
+      if dashboard.focus.approver is some(name) {
+        <Chip kind="Approved by" name={name} on.remove={dashboard.toggle_approver(name)}/>
+      }
       for choice in dashboard.filter.choices key "{choice.dimension.name} {choice.name}" {
         <Chip
           kind={choice.dimension.label}

@@ -10,6 +10,7 @@
 .step-cash .remaining { display: none; }
 .bar.zero { opacity: 0; }
 .figure { inset: auto 0 calc(var(--low) + var(--size) + 2px); font-size: 0.85rem; font-weight: 600; white-space: nowrap; }
+.approved { position: absolute; inset: auto 14% 0.4rem; padding: 0.1rem 0; border: 1px solid var(--tone); border-radius: 1rem; background: var(--card); font-size: 0.75rem; font-weight: 600; }
 .name { padding: 0.4rem 0.2rem 0; font-size: 0.78rem; line-height: 1.2; color: var(--muted-foreground); white-space: normal; }
 
 /* This line carries each bar's level across to the next. */
@@ -22,6 +23,7 @@
   .plot { border-bottom: 0; border-left: 1px solid var(--input); }
   .bar { inset: 14% auto 14% var(--low); width: max(var(--size), 1px); height: auto; }
   .remaining { inset: 14% auto -14% 0; width: var(--level); height: auto; }
+  .approved { inset: 0.35rem auto auto 0.25rem; padding-inline: 0.4rem; }
   .figure { inset: 50% auto auto calc(var(--low) + var(--size) + 5px); translate: 0 -50%; }
   .column:not(:last-child) .plot::before { inset: 14% auto -14% var(--level); width: 1px; height: auto; }
 }

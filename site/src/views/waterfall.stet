@@ -12,7 +12,9 @@ pub view Waterfall() {
       <hgroup>
         <h2>"From standard value to cash"</h2>
         <p class="caption">
-          if dashboard.focus.step is some(step) {
+          if dashboard.focus.approver is some(name) {
+            "The bars show everyone's losses. The tag on each is the part that {name} approved."
+          } else if dashboard.focus.step is some(step) {
             <b>"{step.label}: {money(step.amount(dashboard.flow))}. "</b>
             {step.meaning()}
           } else {
@@ -45,6 +47,10 @@ view Column(bar: Bar, peak: Int) {
       <span class="remaining"></span>
       <span class="bar" class.zero={@cents == 0}></span>
       <span class="figure">{signed(bar.step, @cents)}</span>
+      if dashboard.focus.approver is not none and bar.step.role is :loss(_) {
+        approved = dashboard.trails.sum(trail => dashboard.focus.amount_at(bar.step, trail))
+        <span class="approved">{short_money(approved)}</span>
+      }
     </span>
     <span class="name">{bar.step.label}</span>
   </button>

@@ -1,0 +1,51 @@
+import test_tabs { BrowserTab, css }
+import ../pages { chart, chips, choose_step, open_small_firm, reconciliation }
+
+with test_tabs
+
+const switch = "Show losses under who approved them"
+
+fn heat_map(tab: BrowserTab) -> List<Text> {
+  names = tab.texts(css("#people .name"))
+  cells = tab.texts(css("#people tbody td:not(:first-child)"))
+  List.filled_by(names.size, i => "{names[i]} {cells[7 * i..7 * i + 7].join(" ")}")
+}
+
+test "the switch moves each loss from its worker to its approver" {
+  tab = open_small_firm()
+  expect heat_map(tab) == [
+    "Pat $200 – – $180 $540 $920 36.8%",
+    "Ann $100 $100 $300 $60.00 $180 $740 52.9%",
+    "Bo – $300 – – – $300 25.0%",
+    "Cy – – – – – $0 –",
+  ]
+  expect tab.texts(css("#people hgroup b")) == ["$1,960.00"]
+  tab.click(switch)
+  expect heat_map(tab) == ["Quinn – $400 – $240 $720 $1.4k 69.4%", "Pat $300 – $300 – – $600 30.6%"]
+  expect tab.texts(css("#people hgroup b")) == ["$1,960.00"]
+}
+
+test "choosing a worker shows who cut their work" {
+  tab = open_small_firm()
+  tab.click("Filter by Ann")
+  expect reconciliation(tab) == "$1,400.00 $0.00 $740.00 $225.00 $435.00"
+  expect tab.texts(css("#people hgroup b")) == ["$740.00"]
+  tab.click(switch)
+  expect heat_map(tab)
+    == ["Pat $100 – $300 – – $400 54.1%", "Quinn – $100 – $60.00 $180 $340 45.9%"]
+}
+
+test "choosing an approver shows whose work they cut, and the books still reconcile" {
+  tab = open_small_firm()
+  tab.click(switch)
+  tab.click("Filter by Pat")
+  expect tab.texts(css("#charts h2")) == ["All losses approved by Pat"]
+  expect chart(tab, "task") == ["Research $400 28.6%", "Advice $200 8.0%", "Drafting $0 0.0%"]
+  expect tab.texts(css(".waterfall .approved")) == ["$300", "$0", "$300", "$0", "$0"]
+  expect reconciliation(tab) == "$5,700.00 $150.00 $1,960.00 $2,150.00 $1,740.00"
+  expect tab.texts(css("#people hgroup b")) == ["$600.00"]
+  tab.click(switch)
+  expect heat_map(tab)[0] == "Ann $100 – $300 – – $400 28.6%"
+  choose_step(tab, :cash)
+  expect chips(tab) == ["Step: Cash"]
+}
