@@ -46,6 +46,12 @@ main { display: grid; grid-template-columns: minmax(0, 1fr); gap: 1rem; padding:
 main h2 { font: 400 1.4rem / 1.25 var(--font-heading); }
 .panel hgroup p { font-size: 0.82rem; }
 
+.pair { display: grid; grid-template-columns: minmax(0, 1fr); gap: 1rem; }
+
+@media (min-width: 75rem) {
+  .pair { grid-template-columns: minmax(0, 2fr) minmax(0, 1fr); }
+}
+
 .swatch { display: inline-block; flex: none; width: 0.7rem; height: 0.7rem; border-radius: 2px; background: var(--fill); }
 
 @media (max-width: 48rem) {

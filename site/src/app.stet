@@ -2,6 +2,7 @@ import widgets/tooltips { Tooltips }
 import ./state/dashboard
 import ./state/library
 import ./views/charts { Charts }
+import ./views/months { Months }
 import ./views/people { People }
 import ./views/reconciliation { Reconciliation }
 import ./views/toolbar { Toolbar }
@@ -24,7 +25,7 @@ view Page() {
     <Reconciliation flow={dashboard.flow} entry_count={dashboard.trails.size}/>
     <Waterfall/>
     <Charts/>
-    <People/>
+    <div class="pair"><People/><Months/></div>
   </main>
   <Tooltips/>
 }

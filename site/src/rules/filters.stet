@@ -1,5 +1,6 @@
 // Picks out some of the work, by client, partner, task and so on.
 import ./entries { Entry }
+import ./figures { long_month }
 import ./trails { Trail }
 
 pub table Dimension | label: Str {
@@ -19,7 +20,7 @@ pub fn Dimension.of(self, entry: Entry) -> Text {
     :task => entry.task
     :seniority => entry.seniority.label
     :person => entry.person
-    :month => "{entry.date.year_month()}"
+    :month => long_month(entry.date.year_month())
   }
 }
 

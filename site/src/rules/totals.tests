@@ -39,4 +39,4 @@ test "choices narrow across dimensions and widen within one" {
 }
 
 expect total([]) == Flow.empty()
-expect by_group(three_cuts(), :month).keys() == ["2026-01"]
+expect by_group(three_cuts(), :month).keys() == ["January 2026"]

@@ -3,16 +3,13 @@ import ../rules/filters { Choice, Filter }
 import ../rules/focus { Focus }
 import ../rules/steps { Step }
 import ../rules/totals { total }
+import ./calendar
 import ./library
 
 pub var filter = Filter {}
 pub var focus = Focus {}
 
-pub live months = library.books.months()
-pub live last_month = @months.last() else panic("books always have some time in them")
-pub live day = @last_month.last_day()
-
-pub live all_trails = library.books.trails(@day)
+pub live all_trails = library.books.trails(calendar.day)
 pub live trails = @filter.select(@all_trails)
 pub live flow = total(@trails)
 pub live is_narrowed = @filter != Filter {} or @focus != Focus {}

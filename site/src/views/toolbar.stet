@@ -1,6 +1,7 @@
 // The bar that stays at the top of the window, and says what the page is showing.
 import icons { Icon }
 import ../state/dashboard
+import ./timeline { Timeline }
 
 pub view Toolbar() {
   <div class="toolbar">
@@ -24,6 +25,7 @@ pub view Toolbar() {
         <span class="muted">"Showing the whole firm. Choose any bar to narrow it down."</span>
       }
     </div>
+    <Timeline/>
   </div>
 }
 

@@ -1,0 +1,34 @@
+// The day as of which the books are read, which is always the end of a month.
+import time { YearMonth }
+import ./library
+
+const replay_pace = 700ms
+
+// None stands for the books' last month, whichever that is.
+var chosen: YearMonth? = none
+
+pub live months = library.books.months()
+pub live position = @months.find_where(month => month == @chosen) else (@months.size - 1)
+pub live is_at_end = @position == @months.size - 1
+pub live day = @months[@position].last_day()
+
+pub fn go_to(index: Int) {
+  replay.stop()
+  @chosen = @months.get(index)
+}
+
+pub fn go_to_end() {
+  replay.stop()
+  @chosen = none
+}
+
+// Goes on from the chosen month, or starts over if that's the last one.
+pub action replay() {
+  skip if running
+
+  if @is_at_end { @chosen = @months.first() }
+  while not @is_at_end {
+    await sleep(replay_pace)
+    @chosen = @months.get(@position + 1)
+  }
+}
