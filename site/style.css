@@ -41,7 +41,7 @@ main { display: grid; grid-template-columns: minmax(0, 1fr); gap: 1rem; padding:
 .masthead em { color: #e8c572; }
 .masthead p { color: #b9c6d3; overflow-wrap: anywhere; }
 
-.panel { display: flex; flex-direction: column; gap: 0.6rem; min-width: 0; padding: 1rem 1.2rem; border: 1px solid var(--border); border-radius: 10px; background: var(--card); }
+.panel { --background: var(--card); display: flex; flex-direction: column; gap: 0.6rem; min-width: 0; padding: 1rem 1.2rem; border: 1px solid var(--border); border-radius: 10px; background: var(--card); }
 .panel > header { display: flex; flex-wrap: wrap; align-items: start; justify-content: space-between; gap: 0.5rem 1rem; }
 main h2 { font: 400 1.4rem / 1.25 var(--font-heading); }
 .panel hgroup p { font-size: 0.82rem; }

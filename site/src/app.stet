@@ -2,6 +2,7 @@ import widgets/tooltips { Tooltips }
 import ./state/dashboard
 import ./state/library
 import ./views/charts { Charts }
+import ./views/findings { Findings }
 import ./views/months { Months }
 import ./views/people { People }
 import ./views/reconciliation { Reconciliation }
@@ -23,7 +24,7 @@ view Page() {
       </p>
     }
     <Reconciliation flow={dashboard.flow} entry_count={dashboard.trails.size}/>
-    <Waterfall/>
+    <div class="pair"><Waterfall/><Findings/></div>
     <Charts/>
     <div class="pair"><People/><Months/></div>
   </main>

@@ -20,6 +20,12 @@ pub fn toggle_step(step: Step) { @focus.toggle_step(step) }
 
 pub fn toggle_approver(name: Str) { @focus.toggle_approver(name) }
 
+pub fn look_at(step: Step, choice: Choice) {
+  @focus = Focus { step }
+  @filter = @filter.without(choice.dimension)
+  @filter.toggle(choice)
+}
+
 pub fn clear() {
   @filter = Filter {}
   @focus = Focus {}
