@@ -3,6 +3,7 @@ import ./state/dashboard
 import ./state/library
 import ./views/charts { Charts }
 import ./views/findings { Findings }
+import ./views/ledger { Ledger }
 import ./views/months { Months }
 import ./views/people { People }
 import ./views/reconciliation { Reconciliation }
@@ -27,6 +28,7 @@ view Page() {
     <div class="pair"><Waterfall/><Findings/></div>
     <Charts/>
     <div class="pair"><People/><Months/></div>
+    <Ledger/>
   </main>
   <Tooltips/>
 }

@@ -29,3 +29,11 @@ pub fn choose_bar(tab: BrowserTab, dimension: Str, name: Str) {
 pub fn choose_step(tab: BrowserTab, step: Step) { tab.click(css(".waterfall .step-{step.name}")) }
 
 pub fn chips(tab: BrowserTab) -> List<Text> { tab.texts(css(".toolbar .choice")) }
+
+// Each row of the table that has this id or is inside it, with bars between the cells.
+pub fn table_rows(tab: BrowserTab, id: Str) -> List<Text> {
+  List.filled_by(
+    tab.count(css("#{id} tbody tr")),
+    i => tab.texts(css("#{id} tbody tr:nth-child({i + 1}) td")).join(" | "),
+  )
+}

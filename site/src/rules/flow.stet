@@ -85,6 +85,8 @@ pub fn Flow.billed_work(self) -> Cents { @standard - @unbilled }
 // What clients were asked to pay, after discounts and cuts.
 pub fn Flow.billed(self) -> Cents { @lost.write_off + @owed + @cash }
 
+pub fn Flow.outstanding(self) -> Cents { @unbilled + @owed }
+
 pub fn Flow.lose(edit self, kind: LossKind, cents: Cents) {
   proved require cents <= @owed
 

@@ -51,6 +51,6 @@ view Column(month: Month, tallest: Int, shows_year: Bool) {
 }
 
 fn summary(flow: Flow) -> Text {
-  outstanding = short_money(flow.owed + flow.unbilled)
+  outstanding = short_money(flow.outstanding())
   "{short_money(flow.cash)} cash, {outstanding} outstanding, {short_money(flow.lost.total())} lost"
 }

@@ -14,7 +14,7 @@ pub view Reconciliation(flow: Flow, entry_count: Int) {
     <Term sign="−" label="Lost" cents={flow.lost.total()} tone="step-aimed_cut">
       "{percent(flow.lost.total(), flow.billed_work())} of billed work"
     </Term>
-    <Term sign="−" label="Outstanding" cents={flow.unbilled + flow.owed} tone="step-owed">
+    <Term sign="−" label="Outstanding" cents={flow.outstanding()} tone="step-owed">
       "{short_money(flow.unbilled)} unbilled, {short_money(flow.owed)} unpaid"
     </Term>
     <Term sign="=" label="Cash" cents={flow.cash} tone="step-cash">
