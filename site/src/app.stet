@@ -1,6 +1,7 @@
 import widgets/tooltips { Tooltips }
 import ./state/dashboard
 import ./state/library
+import ./views/bill_dialog { BillDialog }
 import ./views/charts { Charts }
 import ./views/findings { Findings }
 import ./views/ledger { Ledger }
@@ -29,6 +30,9 @@ view Page() {
     <Charts/>
     <div class="pair"><People/><Months/></div>
     <Ledger/>
+    if dashboard.bill is some(bill) {
+      <BillDialog key={bill.terms.number} bill={bill} on.close={dashboard.close_bill()}/>
+    }
   </main>
   <Tooltips/>
 }

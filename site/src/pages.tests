@@ -30,10 +30,8 @@ pub fn choose_step(tab: BrowserTab, step: Step) { tab.click(css(".waterfall .ste
 
 pub fn chips(tab: BrowserTab) -> List<Text> { tab.texts(css(".toolbar .choice")) }
 
-// Each row of the table that has this id or is inside it, with bars between the cells.
+// Each row of the table that's inside the element with this id, with bars between the cells.
 pub fn table_rows(tab: BrowserTab, id: Str) -> List<Text> {
-  List.filled_by(
-    tab.count(css("#{id} tbody tr")),
-    i => tab.texts(css("#{id} tbody tr:nth-child({i + 1}) td")).join(" | "),
-  )
+  cells = tab.texts(css("#{id} tbody td:not([colspan])"))
+  cells.chunks(tab.count(css("#{id} thead th"))).map(row => row.join(" | "))
 }

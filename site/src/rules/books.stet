@@ -26,10 +26,6 @@ pub fn Books.trails(self, day: Date) -> List<Trail> {
   found
 }
 
-pub fn Books.bill(self, number: Str) -> read Bill? {
-  @bills.first_where(bill => bill.terms.number == number)
-}
-
 pub fn Books.record(edit self, number: Str, event: Event) fails Refusal {
   claim if fails { self == old self }
 

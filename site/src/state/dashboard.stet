@@ -8,11 +8,23 @@ import ./library
 
 pub var filter = Filter {}
 pub var focus = Focus {}
+var bill_number: Text? = none
 
 pub live all_trails = library.books.trails(calendar.day)
 pub live trails = @filter.select(@all_trails)
 pub live flow = total(@trails)
 pub live is_narrowed = @filter != Filter {} or @focus != Focus {}
+
+pub live bill = library.books.bills.first_where(
+  it => it.terms.number == @bill_number and it.terms.issued <= calendar.day
+)
+
+pub fn open_bill(number: Str) {
+  calendar.replay.stop()
+  @bill_number = number
+}
+
+pub fn close_bill() { @bill_number = none }
 
 pub fn toggle(choice: Choice) { @filter.toggle(choice) }
 

@@ -66,7 +66,7 @@ view Bills() {
   <DataTable table={@table} label="List of bills" empty="No bills match.">
     view cell(row, field) {
       match field {
-        "bill" => "{row.bill}"
+        "bill" => <BillLink number={row.bill}/>
         "date" => "{short_date(row.date)}"
         "client" => "{row.client}"
         "matter" => {
@@ -105,7 +105,7 @@ view Entries() {
     view cell(row, field) {
       match field {
         "bill" => if row.bill is some(number) {
-          {number}
+          <BillLink number={number}/>
         } else {
           <span class="muted">"Unbilled"</span>
         }
@@ -116,6 +116,12 @@ view Entries() {
       }
     }
   </DataTable>
+}
+
+view BillLink(number: Str) {
+  <button class="link" aria-label="Open bill {number}" on.click={dashboard.open_bill(number)}>
+    {number}
+  </button>
 }
 
 fn sum_columns() -> List<Column> {

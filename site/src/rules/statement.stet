@@ -1,0 +1,100 @@
+// One bill in full: what happened to it, and what that did to each of its entries.
+import fields
+import time { Date }
+import ./bills { Bill }
+import ./events { Event }
+import ./figures { money, short_date, two_places }
+import ./shares { Cents }
+import ./steps { Step }
+import ./totals { total }
+import ./trails { Trail }
+
+pub data Item { step: Step, title: Text, detail: Text, cents: Cents }
+
+// The items lead from the recorded value to what's still owed at the end of `day`.
+pub fn history(bill: Bill, day: Date) -> List<Item> {
+  flow = total(bill.trails(day))
+  hours = two_places(bill.entries.sum(entry => entry.time))
+  agreed = match bill.terms.basis {
+    :hourly => "Agreed by {bill.terms.agreed_by}"
+    :fixed_fee(fee) => "A fee of {money(fee)}, agreed by {bill.terms.agreed_by}"
+  }
+
+  pricing = [
+    Item { step: :discount, title: "Rate discount", detail: agreed, cents: flow.lost.discount },
+    Item { step: :overrun, title: "Fixed-fee overrun", detail: agreed, cents: flow.lost.overrun },
+    Item { step: :gain, title: "Fixed-fee gain", detail: agreed, cents: flow.gain },
+  ]
+
+  [
+    Item {
+      step: :standard,
+      title: "Recorded",
+      detail: "{hours} hours at standard rates",
+      cents: flow.standard,
+    },
+  ]
+    + pricing.filter(item => item.cents > 0)
+    + bill.events.filter(event => event.date <= day).map(event => item_for(event))
+    + [
+      Item {
+        step: :owed,
+        title: "Still owed",
+        detail: "As of {short_date(day)}",
+        cents: flow.owed,
+      },
+    ]
+}
+
+fn item_for(event: Event) -> Item {
+  (step, title, approver) = match event.action {
+    :aimed_cut(entry, name) => (Step.aimed_cut, "Cut to {entry}", name)
+    :general_cut(name) => (Step.general_cut, "General cut", name)
+    :write_off(name) => (Step.write_off, "Write-off", name)
+    :payment => (Step.cash, "Payment", "")
+  }
+
+  facts = [short_date(event.date), approver, event.note]
+  Item {
+    step,
+    title,
+    detail: facts.filter(fact => not fact.is_empty()).join(" · "),
+    cents: event.cents,
+  }
+}
+
+// An entry as a row of the bill's table. Each amount's field is named after its step.
+pub data Line {
+  id: Text,
+  person: Text,
+  work: Text,
+  standard: Cents,
+  discount: Cents,
+  overrun: Cents,
+  gain: Cents,
+  aimed_cut: Cents,
+  general_cut: Cents,
+  write_off: Cents,
+  owed: Cents,
+  cash: Cents,
+}
+
+pub Line is fields.Fields
+
+pub fn Line.of(trail: Trail) -> Line {
+  (entry, flow) = (trail.entry, trail.flow)
+  Line {
+    id: entry.id,
+    person: entry.person,
+    work: "{two_places(entry.time)} h · {entry.task}",
+    standard: flow.standard,
+    discount: flow.lost.discount,
+    overrun: flow.lost.overrun,
+    gain: flow.gain,
+    aimed_cut: flow.lost.aimed_cut,
+    general_cut: flow.lost.general_cut,
+    write_off: flow.lost.write_off,
+    owed: flow.owed,
+    cash: flow.cash,
+  }
+}

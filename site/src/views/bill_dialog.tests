@@ -1,0 +1,42 @@
+import test_tabs { css, wait }
+import ../pages { choose_bar, open_small_firm, table_rows }
+
+with test_tabs
+
+test "a bill shows its history, and where each amount landed, whatever the filter" {
+  tab = open_small_firm()
+  choose_bar(tab, "task", "Research")
+  tab.click("Open bill B1")
+  expect tab.texts(css(".history li")) == [
+    "Recorded $3,000.00 9.00 hours at standard rates",
+    "Rate discount −$300.00 Agreed by Pat",
+    "Cut to T1 −$300.00 Feb 1, 2026 · Pat · Too slow",
+    "General cut −$240.00 Feb 1, 2026 · Quinn · Goodwill",
+    "Payment −$1,440.00 Mar 15, 2026",
+    "Write-off −$720.00 Apr 10, 2026 · Quinn · Disputed",
+    "Still owed $0.00 As of Apr 30, 2026",
+  ]
+  expect table_rows(tab, "lines") == [
+    "Ann T1 · 5.00 h · Research | $1,000.00 | $100.00 | $300.00 | $60.00 | $180.00 | $360.00",
+    "Pat T2 · 4.00 h · Advice | $2,000.00 | $200.00 | – | $180.00 | $540.00 | $1,080.00",
+  ]
+  tab.press("escape")
+  expect tab.count(css(".history")) == 0
+}
+
+test "an entry leads to its bill" {
+  tab = open_small_firm()
+  tab.click("Time entries")
+  tab.click("Open bill B3")
+  expect tab.texts(css(".history li"))[1]
+    == "Fixed-fee gain +$150.00 A fee of $650.00, agreed by Quinn"
+}
+
+test "opening a bill pauses a replay, and leaves out what's still to happen" {
+  tab = open_small_firm()
+  tab.click("Replay")
+  wait(1s)
+  tab.click("Open bill B1")
+  wait(5s)
+  expect tab.texts(css(".history li"))[4..] == ["Still owed $2,160.00 As of Feb 28, 2026"]
+}
