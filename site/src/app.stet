@@ -1,3 +1,4 @@
+import widgets/dialog { ConfirmDialog }
 import widgets/tooltips { Tooltips }
 import ./state/dashboard
 import ./state/library
@@ -6,6 +7,7 @@ import ./views/charts { Charts }
 import ./views/findings { Findings }
 import ./views/ledger { Ledger }
 import ./views/months { Months }
+import ./views/notices { Notices }
 import ./views/people { People }
 import ./views/reconciliation { Reconciliation }
 import ./views/toolbar { Toolbar }
@@ -20,11 +22,7 @@ view Page() {
   </header>
   <Toolbar/>
   <main>
-    if dashboard.trails.is_empty() {
-      <p class="alert" role="status">
-        "No recorded work matches these filters. Remove one to see more."
-      </p>
-    }
+    <Notices/>
     <Reconciliation flow={dashboard.flow} entry_count={dashboard.trails.size}/>
     <div class="pair"><Waterfall/><Findings/></div>
     <Charts/>
@@ -34,5 +32,6 @@ view Page() {
       <BillDialog key={bill.terms.number} bill={bill} on.close={dashboard.close_bill()}/>
     }
   </main>
+  <ConfirmDialog/>
   <Tooltips/>
 }

@@ -1,4 +1,5 @@
 // Carries each cut, payment and write-off on a bill back to the entries on it.
+import json { Json }
 import time { Date }
 import ./figures { money }
 import ./flow { LossKind }
@@ -12,6 +13,9 @@ pub type Action =
   | payment
 
 pub data Event { date: Date, action: Action, cents: Cents, note: Text = "" } where cents > 0
+
+pub Action is Json
+pub Event is Json
 
 pub type Refusal = more_than_owed(Cents) | no_such_entry | no_such_bill | out_of_order
 

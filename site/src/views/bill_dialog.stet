@@ -1,13 +1,27 @@
 import icons { Icon }
 import widgets/dialog { Dialog }
 import ../rules/bills { Bill }
+import ../rules/events { total_owed }
 import ../rules/figures { money, short_date }
 import ../rules/statement { Item, history }
+import ../rules/trials { Trial, preview }
 import ../state/calendar
+import ../state/library
 import ./bill_lines { BillLines }
+import ./trial_form { Answers, TrialForm }
 
 pub view BillDialog(bill: Bill, on.close) {
+  var answers = Answers { entry: bill.entries[0].id, approver: bill.matter().partner }
   live lines = bill.trails(calendar.day)
+  live outcome = preview(bill, calendar.day, @answers.action(), @answers.amount)
+  live shares: List<Int> = if @outcome is :ready(_, cents) { cents } else { [] }
+
+  fn add() {
+    if @outcome is :ready(event, _) {
+      library.add(Trial { bill: bill.terms.number, event })
+      @answers.amount = ""
+    }
+  }
 
   <Dialog class="bill" aria-label="Bill {bill.terms.number}" on.close={on.close()}>
     <header>
@@ -15,6 +29,15 @@ pub view BillDialog(bill: Bill, on.close) {
         <h2>"{bill.matter().client}: {bill.matter().title}"</h2>
         <p>"Bill {bill.terms.number} in full, issued {short_date(bill.terms.issued)}"</p>
       </hgroup>
+      if library.added.any(trial => trial.bill == bill.terms.number) {
+        <button
+          class="end"
+          aria-label="Undo your last change"
+          on.click={library.undo_last(bill.terms.number)}
+        >
+          <Icon name={icons.undo_2}/>"Undo"
+        </button>
+      }
       <button class="ghost icon" aria-label="Close" on.click={on.close()}>
         <Icon name={icons.x}/>
       </button>
@@ -23,8 +46,20 @@ pub view BillDialog(bill: Bill, on.close) {
       <ol class="history" aria-label="History" tabindex="0">
         for i, item in history(bill, calendar.day) key i { <HistoryItem item={item}/> }
       </ol>
-      <BillLines lines={@lines}/>
+      <BillLines lines={@lines} shares={@shares}/>
     </div>
+    if not calendar.is_at_end {
+      <p class="muted">
+        "You're looking at the past, which can't be changed. "
+        <button class="link" on.click={calendar.go_to_end()}>"Go to the latest month"</button>
+      </p>
+    } else if total_owed(@lines) == 0 {
+      <p class="muted">
+        "This bill is settled. To try a cut or a payment, open one with money outstanding."
+      </p>
+    } else {
+      <TrialForm answers={edit @answers} lines={@lines} preview={@outcome} on.add={add()}/>
+    }
   </Dialog>
 }
 

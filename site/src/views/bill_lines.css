@@ -4,3 +4,4 @@
 .who { display: grid; line-height: 1.25; }
 .who small { font-size: 0.72rem; }
 .hit { padding: 0.2rem 0.35rem; border-radius: 4px; background: color-mix(in srgb, var(--tone) 22%, transparent); }
+.share { padding: 0.2rem 0.35rem; border: 1px dashed var(--primary-text); border-radius: 4px; background: var(--selected); }

@@ -6,35 +6,55 @@ import ../rules/totals { total }
 import ../rules/trails { Trail }
 import ./amount { Amount }
 
-pub view BillLines(lines: List<Trail>) {
+// `shares` is how a change that's being typed would land, and is empty if there's none.
+pub view BillLines(lines: List<Trail>, shares: List<Int>) {
+  var query = data_table.Query { page_size: 100 }
   live rows = lines.map(line => Line.of(line))
-  live table = data_table.table(@rows, row => row.id, columns(lines), is_paged: false)
+  live table = data_table.table(
+    @rows,
+    row => row.id,
+    columns(lines, not shares.is_empty()),
+    @query,
+    on.query: @query = value,
+  )
 
-  <data_table.Table
-    table={@table}
-    label="Entries on this bill"
-    id="lines"
-    cards={false}
-    class="lines pin-first"
-  >
-    view cell(row, field) {
-      at = lines.find_where(line => line.entry.id == row.id) else return
-      if Step.from_name(field) is some(step) {
-        cents = step.amount(lines[at].flow)
-        <span class="step-{step.name}" class.hit={cents > 0 and step.role is :loss(_) | :gain}>
-          <Amount cents={cents}/>
-        </span>
-      } else {
-        <span class="who" data-tip={lines[at].entry.note}>
-          "{row.person} " <small class="muted">"{row.id} · {row.work}"</small>
-        </span>
+  <div>
+    <data_table.Table
+      table={@table}
+      label="Entries on this bill"
+      id="lines"
+      cards={false}
+      class="lines pin-first"
+    >
+      view cell(row, field) {
+        at = lines.find_where(line => line.entry.id == row.id) else return
+        if Step.from_name(field) is some(step) {
+          cents = step.amount(lines[at].flow)
+          <span class="step-{step.name}" class.hit={cents > 0 and step.role is :loss(_) | :gain}>
+            <Amount cents={cents}/>
+          </span>
+        } else if field == "share" {
+          if shares.get(at) is some(cents) { <b class="share"><Amount cents={cents}/></b> }
+        } else {
+          <span class="who" data-tip={lines[at].entry.note}>
+            "{row.person} " <small class="muted">"{row.id} · {row.work}"</small>
+          </span>
+        }
       }
+    </data_table.Table>
+    if @table.page_count > 1 {
+      <data_table.Footer table={@table} label="Pages of entries"/>
     }
-  </data_table.Table>
+  </div>
 }
 
-fn columns(lines: [Trail]) -> List<Column> {
+fn columns(lines: [Trail], has_preview: Bool) -> List<Column> {
   flow = total(lines)
   steps = Step.all.filter(step => step != :billed and step.amount(flow) > 0)
-  [column("id", "Entry")] + steps.map(step => column(step.name, step.label))
+  var shown: List<Column> = [column("id", "Entry")]
+  if has_preview {
+    shown.push(column("share", "Your change", numeric: true, has_data: false))
+  }
+
+  shown + steps.map(step => column(step.name, step.label))
 }

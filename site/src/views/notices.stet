@@ -1,0 +1,27 @@
+// Anything that a reader should know before trusting the figures.
+import widgets/dialog
+import ../state/dashboard
+import ../state/library
+
+pub view Notices() {
+  if not library.added.is_empty() {
+    <div class="alert row" id="changes">
+      <span>
+        "You've added {library.added.size.with_noun("change", "changes")} to these books."
+        if library.misfits > 0 { " {library.misfits} no longer fit, and had to be left out." }
+      </span>
+      <button class="small end" on.click={await undo_all()}>"Undo all"</button>
+    </div>
+  }
+  if dashboard.trails.is_empty() {
+    <p class="alert" role="status">
+      "No recorded work matches these filters. Remove one to see more."
+    </p>
+  }
+}
+
+fn undo_all() {
+  if await dialog.confirm("Undo all of your changes?", accept: "Undo them", is_destructive: true) {
+    library.undo_all()
+  }
+}

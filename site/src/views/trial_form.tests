@@ -1,0 +1,89 @@
+import json
+import test_tabs { css, open_tab }
+import ../pages { open_small_firm, reconciliation, table_rows }
+import ../state/library { Saved }
+
+with test_tabs
+
+const untouched = "$5,700.00 $150.00 $1,960.00 $2,150.00 $1,740.00"
+
+test "a general cut is previewed, added once, kept after a reload, and undone" {
+  tab = open_small_firm()
+  tab.click("Open bill B2")
+  tab.type("Approved by", "Pat")
+  tab.type("Amount", "100.01")
+  expect tab.texts(css(".share")) == ["$75.00", "$25.01"]
+  tab.press_in("Amount", "enter")
+  tab.press_in("Amount", "enter")
+  tab.reload()
+  expect reconciliation(tab) == "$5,700.00 $150.00 $2,060.01 $2,049.99 $1,740.00"
+  tab.click("Open bill B2")
+  expect tab.texts(css(".history li"))[3]
+    == "General cut −$100.01 Apr 30, 2026 · Pat · Added by you"
+  tab.click("Undo your last change")
+  tab.click("Close")
+  expect reconciliation(tab) == untouched
+}
+
+test "an entry cut stays on its entry, and can't be more than is owed there" {
+  tab = open_small_firm()
+  tab.click("Open bill B2")
+  tab.type("Try a change", "Entry cut")
+  tab.type("Entry to cut", "T4, Ann, $225.00")
+  tab.type("Amount", "225.01")
+  expect tab.is_visible("That won't fit: only $225.00 is still owed on it.")
+  tab.type("Amount", "225")
+  tab.click("Add to the bill")
+  expect table_rows(tab, "lines") == [
+    "Bo T3 · 4.00 h · Drafting | $1,200.00 | $300.00 | – | $675.00 | $225.00",
+    "Ann T4 · 2.00 h · Research | $400.00 | $100.00 | $225.00 | – | $75.00",
+  ]
+}
+
+test "a bad amount can't be added, and a form that's left half filled is forgotten" {
+  tab = open_small_firm()
+  tab.click("Open bill B2")
+  for amount in ["", "0", "-5", "lots", "1.005", "900.01"] {
+    tab.type("Amount", amount)
+    expect tab.is_disabled("Add to the bill")
+  }
+
+  tab.type("Amount", "50")
+  tab.press("escape")
+  expect reconciliation(tab) == untouched
+  tab.click("Open bill B3")
+  expect tab.value("Amount") == ""
+}
+
+test "the past can't be changed" {
+  tab = open_small_firm()
+  tab.type("As of", "1")
+  tab.click("Open bill B1")
+  tab.click("Go to the latest month")
+  expect tab.is_visible(
+    "This bill is settled. To try a cut or a payment, open one with money outstanding."
+  )
+}
+
+test "two tabs can't both collect the same balance" {
+  tabs = [open_small_firm(), open_tab("/")]
+  for tab in tabs {
+    tab.click("Open bill B3")
+    tab.type("Try a change", "Payment")
+    tab.type("Amount", "600")
+  }
+
+  tabs[0].click("Add to the bill")
+  expect tabs[1].is_visible("That won't fit: only $50.00 is still owed on it.")
+
+  // This is what would be saved if the second tab hadn't heard in time.
+  var saved = json.decode<Saved>(tabs[0].stored(:local, "books") else "")
+  saved.trials.push(copy saved.trials[0])
+  tabs[1].store(:local, "books", json.encode(saved))
+  tabs[1].click("Close")
+  expect reconciliation(tabs[1]) == "$5,700.00 $150.00 $1,960.00 $1,550.00 $2,340.00"
+  expect tabs[1].has_text(css("#changes"), "1 no longer fit")
+  tabs[1].click("Undo all")
+  tabs[1].click("Undo them")
+  expect reconciliation(tabs[1]) == untouched
+}
