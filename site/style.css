@@ -35,12 +35,6 @@
 html, body { background: var(--paper); font-variant-numeric: tabular-nums; }
 main { display: grid; grid-template-columns: minmax(0, 1fr); gap: 1rem; padding: 1rem var(--gutter) 3rem; }
 
-.masthead { display: flex; flex-wrap: wrap; align-items: center; justify-content: space-between; gap: 0.5rem 1rem; padding: 0.8rem var(--gutter); background: var(--navy); color: #fff; }
-.masthead hgroup { display: flex; flex-flow: row wrap; align-items: baseline; gap: 0 1rem; }
-.masthead h1 { font-size: 1.7rem; font-weight: 400; }
-.masthead em { color: #e8c572; }
-.masthead p { color: #b9c6d3; overflow-wrap: anywhere; }
-
 .panel { --background: var(--card); display: flex; flex-direction: column; gap: 0.6rem; min-width: 0; padding: 1rem 1.2rem; border: 1px solid var(--border); border-radius: 10px; background: var(--card); }
 .panel > header { display: flex; flex-wrap: wrap; align-items: start; justify-content: space-between; gap: 0.5rem 1rem; }
 main h2 { font: 400 1.4rem / 1.25 var(--font-heading); }

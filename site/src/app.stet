@@ -1,11 +1,12 @@
 import widgets/dialog { ConfirmDialog }
+import widgets/toasts { ToastList }
 import widgets/tooltips { Tooltips }
 import ./state/dashboard
-import ./state/library
 import ./views/bill_dialog { BillDialog }
 import ./views/charts { Charts }
 import ./views/findings { Findings }
 import ./views/ledger { Ledger }
+import ./views/masthead { Masthead }
 import ./views/months { Months }
 import ./views/notices { Notices }
 import ./views/people { People }
@@ -14,12 +15,7 @@ import ./views/toolbar { Toolbar }
 import ./views/waterfall { Waterfall }
 
 view Page() {
-  <header class="masthead">
-    <hgroup>
-      <h1>"From Hours " <em>"to"</em> " Cash"</h1>
-      <p>{library.sheet_name else "Harlow & Finch, a made-up law firm"}</p>
-    </hgroup>
-  </header>
+  <Masthead/>
   <Toolbar/>
   <main>
     <Notices/>
@@ -33,5 +29,6 @@ view Page() {
     }
   </main>
   <ConfirmDialog/>
+  <ToastList/>
   <Tooltips/>
 }

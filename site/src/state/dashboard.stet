@@ -42,3 +42,9 @@ pub fn clear() {
   @filter = Filter {}
   @focus = Focus {}
 }
+
+pub fn start_over() {
+  clear()
+  close_bill()
+  calendar.go_to_end()
+}

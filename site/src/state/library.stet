@@ -19,6 +19,10 @@ pub live added = @saved.value.trials
 pub live books = @amended.books
 pub live misfits = @amended.misfits
 pub live sheet_name = if @sheet_books is none { none } else { @sheet?.name }
+pub live is_unreadable = @saved.is_unreadable or (@sheet is not none and @sheet_books is none)
+
+// With none, it goes back to the sample.
+pub fn open(chosen: Sheet?) { @saved.set(Saved { sheet: chosen }) }
 
 pub fn add(trial: Trial) { @saved.change(it => it.trials.push(trial)) }
 

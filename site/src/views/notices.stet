@@ -4,6 +4,11 @@ import ../state/dashboard
 import ../state/library
 
 pub view Notices() {
+  if library.is_unreadable {
+    <p class="alert warning">
+      "The books saved in this browser couldn't be read, so this is the sample."
+    </p>
+  }
   if not library.added.is_empty() {
     <div class="alert row" id="changes">
       <span>

@@ -1,0 +1,69 @@
+// The page's title, and the buttons that open and download books.
+import browser
+import icons { Icon }
+import uploads { FileButton }
+import widgets/dialog
+import widgets/toasts
+import ../sheet/reading { read_books }
+import ../sheet/writing { write_books }
+import ../state/dashboard
+import ../state/library { Sheet }
+
+pub view Masthead() {
+  <header class="masthead">
+    <hgroup>
+      <h1>"From Hours " <em>"to"</em> " Cash"</h1>
+      <p>{library.sheet_name else "Harlow & Finch, a made-up law firm"}</p>
+    </hgroup>
+    <div class="row">
+      if library.sheet_name is not none {
+        <button class="small" on.click={await switch_to(none)}>"Back to the sample"</button>
+      }
+      <button
+        class="small"
+        data-tip="All of the time, rates, bills and payments, as one sheet"
+        on.click={download()}
+      >
+        <Icon name={icons.download}/>"Download CSV"
+      </button>
+      <FileButton
+        class="small"
+        accept=".csv,text/csv"
+        multiple={false}
+        data-tip="Your own books, laid out as the download is. They stay in this browser."
+        on.files={for file in value { open_file(file) }}
+      >
+        <Icon name={icons.folder_open}/>"Open CSV"
+      </FileButton>
+    </div>
+  </header>
+}
+
+fn download() {
+  Files.download(File([write_books(library.books)], "books.csv"))
+}
+
+action open_file(file: File) {
+  queue if running
+
+  name = Files.name(file)
+  text = await Files.read_text(file) else return refuse(name, "It isn't UTF-8 text.")
+  _ = read_books(text) catch problem { return refuse(name, problem.message) }
+  await switch_to(Sheet { name, text })
+}
+
+fn refuse(name: Str, reason: Str) {
+  toasts.show("{name} wasn't opened. {reason}", kind: :error, duration: 20s)
+}
+
+fn switch_to(sheet: Sheet?) {
+  if not library.added.is_empty() {
+    detail = "They belong to the books that are open now. To keep them, download those first."
+    is_sure =
+      await dialog.confirm("Discard your changes?", detail, accept: "Discard", is_destructive: true)
+    if not is_sure { return }
+  }
+
+  library.open(sheet)
+  dashboard.start_over()
+}

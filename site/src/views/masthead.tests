@@ -1,0 +1,55 @@
+import test_tabs { BrowserTab, css }
+import ../pages { chips, choose_bar, open_small_firm, reconciliation }
+import ../small_firm { small_firm }
+
+with test_tabs
+
+const one_entry = """
+  record,date,entry,client,matter,partner,person,seniority,task,hours,standard_rate
+  time,2031-07-01,X1,Zed,Will,Pat,Ann,Trainee,Advice,1.5,100
+  """
+
+fn choose_file(tab: BrowserTab, text: Str) {
+  tab.add_file("mine.csv", "text/csv", text.bytes)
+  tab.type(css("input[type=file]"), "mine.csv")
+}
+
+test "opening a sheet clears the filters, and the sheet outlasts a reload" {
+  tab = open_small_firm()
+  choose_bar(tab, "client", "Acme")
+  choose_file(tab, one_entry)
+  expect chips(tab).is_empty()
+  tab.reload()
+  expect reconciliation(tab) == "$150.00 $0.00 $0.00 $150.00 $0.00"
+  expect tab.is_visible("mine.csv") and tab.is_disabled("Replay")
+  tab.click("Back to the sample")
+  expect tab.is_visible("Harlow & Finch, a made-up law firm")
+}
+
+test "a sheet with a mistake leaves the books as they were" {
+  tab = open_small_firm()
+  choose_file(tab, small_firm.replace("B2,T3", "B9,T3"))
+  expect tab.is_visible("mine.csv wasn't opened. Row 4: there's no such bill.")
+  expect tab.is_visible("small.csv")
+}
+
+test "changes are in the download, and aren't discarded without asking" {
+  tab = open_small_firm()
+  tab.click("Open bill B3")
+  tab.type("Amount", "12.34")
+  tab.click("Add to the bill")
+  tab.click("Close")
+  choose_file(tab, one_entry)
+  tab.click("Cancel")
+  tab.click("Download CSV")
+  expect tab.downloads()[0].body.contains("general cut,2026-04-30,B3,,,,,,,,,,,12.34,Quinn")
+  choose_file(tab, small_firm)
+  tab.click("Discard")
+  expect reconciliation(tab) == "$5,700.00 $150.00 $1,960.00 $2,150.00 $1,740.00"
+}
+
+test "saved books that can't be read are replaced by the sample, with a warning" {
+  tab = open_small_firm()
+  tab.store(:local, "books", each("not JSON", `{"sheet":{"name":"a.csv","text":"nonsense"}}`))
+  expect tab.is_visible("The books saved in this browser couldn't be read, so this is the sample.")
+}
