@@ -4,7 +4,7 @@
 
 :root {
   --font-heading: "Iowan Old Style", "Palatino Linotype", Palatino, "Liberation Serif", serif;
-  --paper: light-dark(#f6f3ec, #100f0e);
+  --paper: light-dark(#f1ede3, #090908);
   --navy: #14283c;
   --gutter: max(clamp(0.75rem, 2.5vw, 2rem), (100% - 88rem) / 2);
   --glide: 350ms ease;
@@ -35,7 +35,7 @@
 html, body { background: var(--paper); font-variant-numeric: tabular-nums; }
 main { display: grid; grid-template-columns: minmax(0, 1fr); gap: 1rem; padding: 1rem var(--gutter) 3rem; }
 
-.panel { --background: var(--card); display: flex; flex-direction: column; gap: 0.6rem; min-width: 0; padding: 1rem 1.2rem; border: 1px solid var(--border); border-radius: 10px; background: var(--card); }
+.panel { display: flex; flex-direction: column; gap: 0.6rem; min-width: 0; padding: 1rem 1.2rem; border: 1px solid var(--border); border-radius: 10px; background: var(--background); }
 .panel > header { display: flex; flex-wrap: wrap; align-items: start; justify-content: space-between; gap: 0.5rem 1rem; }
 main h2 { font: 400 1.4rem / 1.25 var(--font-heading); }
 .panel hgroup p { font-size: 0.82rem; }

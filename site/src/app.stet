@@ -7,6 +7,7 @@ import ./views/charts { Charts }
 import ./views/findings { Findings }
 import ./views/ledger { Ledger }
 import ./views/masthead { Masthead }
+import ./views/method { Method }
 import ./views/months { Months }
 import ./views/notices { Notices }
 import ./views/people { People }
@@ -24,6 +25,7 @@ view Page() {
     <Charts/>
     <div class="pair"><People/><Months/></div>
     <Ledger/>
+    <Method/>
     if dashboard.bill is some(bill) {
       <BillDialog key={bill.terms.number} bill={bill} on.close={dashboard.close_bill()}/>
     }

@@ -19,3 +19,17 @@ test "the reconciliation is written out to the cent" {
     "30.5% of recorded value",
   ]
 }
+
+test "the page and a bill both fit a phone" {
+  set_time_limit(120s)
+  tab = open_small_firm()
+  tab.resize(360, 800)
+  expect not tab.overflows_horizontally(css("html"))
+  tab.click("Open bill B2")
+  expect not tab.overflows_horizontally(css("dialog"))
+}
+
+test "clicking and typing at random breaks nothing" {
+  set_time_limit(120s)
+  open_small_firm().run_random_steps(50)
+}

@@ -15,6 +15,7 @@ pub view BillDialog(bill: Bill, on.close) {
   live lines = bill.trails(calendar.day)
   live outcome = preview(bill, calendar.day, @answers.action(), @answers.amount)
   live shares: List<Int> = if @outcome is :ready(_, cents) { cents } else { [] }
+  live added_count = library.added.count(trial => trial.bill == bill.terms.number)
 
   fn add() {
     if @outcome is :ready(event, _) {
@@ -29,7 +30,7 @@ pub view BillDialog(bill: Bill, on.close) {
         <h2>"{bill.matter().client}: {bill.matter().title}"</h2>
         <p>"Bill {bill.terms.number} in full, issued {short_date(bill.terms.issued)}"</p>
       </hgroup>
-      if library.added.any(trial => trial.bill == bill.terms.number) {
+      if @added_count > 0 {
         <button
           class="end"
           aria-label="Undo your last change"
@@ -43,7 +44,12 @@ pub view BillDialog(bill: Bill, on.close) {
       </button>
     </header>
     <div class="halves">
-      <ol class="history" aria-label="History" tabindex="0">
+      <ol
+        class="history"
+        aria-label="History"
+        tabindex="0"
+        follow={if @added_count > 0 { @added_count }}
+      >
         for i, item in history(bill, calendar.day) key i { <HistoryItem item={item}/> }
       </ol>
       <BillLines lines={@lines} shares={@shares}/>

@@ -129,7 +129,12 @@ fn sum_columns() -> List<Column> {
     ("standard", "Recorded"), ("gain", "Gain"), ("lost", "Lost"), ("outstanding", "Outstanding"),
     ("cash", "Cash"),
   ]
-  if @has_focus { labels.insert(0, ("in_focus", dashboard.focus.title())) }
+  if dashboard.focus.approver is some(name) {
+    labels.insert(0, ("in_focus", "By {name}"))
+  } else if dashboard.focus.step is some(step) {
+    labels.insert(0, ("in_focus", step.label))
+  }
+
   labels.map(((field, label)) => column("sums.{field}", label, searchable: false))
 }
 

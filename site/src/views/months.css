@@ -4,7 +4,7 @@
 .month[aria-pressed="true"] { background: var(--selected); }
 .pile { display: flex; flex-direction: column-reverse; contain: size; }
 .pile span { flex: none; background: var(--fill); transition: height var(--glide); }
-.pile b { align-self: center; font-size: 0.65rem; }
+.pile b { align-self: center; font-size: 0.6rem; font-weight: 400; }
 .passed-over .pile { opacity: 0.3; }
 .name { font-size: 0.7rem; color: var(--muted-foreground); white-space: nowrap; }
 

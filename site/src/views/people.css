@@ -3,9 +3,15 @@
 .on { color: var(--foreground); }
 .heat-map :global(td) { height: auto; padding-block: 2px; border: 0; }
 .heat-map :global(td:has(.heat)) { width: 12%; padding-inline: 2px; }
-.heat-map :global(th), .heat-map :global(th *) { white-space: normal; }
+.heat-map :global(th), .heat-map :global(th *) { white-space: normal; line-height: 1.15; }
+.heat-map :global(th button) { height: auto; min-height: 2.6rem; text-align: right; }
 .heat { display: block; padding: 0.35rem 0.6rem; border-radius: 4px; background: color-mix(in srgb, var(--tone) calc(4% + var(--heat) * 0.56), transparent); transition: background var(--glide); }
-.passed-over { opacity: 0.35; }
+.passed-over { opacity: 0.5; }
 .person { display: flex; align-items: center; gap: 0.5rem; padding-right: 0.7rem; border-radius: 1rem; white-space: nowrap; }
 .person:hover { background: var(--secondary); }
 .person[aria-pressed="true"] { background: var(--selected); font-weight: 600; }
+
+@media (max-width: 48rem) {
+  .heat-map { font-size: 0.78rem; }
+  .person > :global([aria-hidden]) { display: none; }
+}

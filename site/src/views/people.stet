@@ -83,7 +83,7 @@ view Cell(row: Person, field: Str) {
       cents = row.lost.to(kind)
       <span
         class="heat step-{kind.name}"
-        class.passed-over={is_passed_over(row.name)}
+        class.passed-over={is_passed_over(row.name) or is_other_loss_chosen(kind)}
         style.--heat="{percent_of(cents, @hottest)}%"
         data-tip={money(cents)}
       >
@@ -117,6 +117,10 @@ fn is_passed_over(name: Str) -> Bool {
     :worker => dashboard.filter.passes_over(Choice { dimension: :person, name })
     :approver => dashboard.focus.approver is some(chosen) and chosen != name
   }
+}
+
+fn is_other_loss_chosen(kind: LossKind) -> Bool {
+  dashboard.focus.step?.role is some(:loss(chosen)) and chosen != kind
 }
 
 fn toggle(name: Str) {

@@ -1,0 +1,23 @@
+// How the figures are worked out, for a reader who wants to check them.
+pub view Method() {
+  <footer class="method">
+    <div>
+      <h2>"Every cent is somewhere"</h2>
+      <p>
+        "Each time entry is followed by itself, so any selection of them reconciles. Labels on charts are rounded, and the sum at the top is exact."
+      </p>
+    </div>
+    <div>
+      <h2>"Cuts go back to the work"</h2>
+      <p>
+        "A cut aimed at one entry stays there. A general cut, a payment or a write-off is shared by what's still owed on each entry, and a fixed fee by standard value."
+      </p>
+    </div>
+    <div>
+      <h2>"Waiting isn't losing"</h2>
+      <p>
+        "Unbilled work keeps its whole standard value until the day it's billed. An unpaid balance is outstanding until a partner cuts it or writes it off."
+      </p>
+    </div>
+  </footer>
+}
