@@ -1,5 +1,6 @@
-import test_tabs { css, open_tab }
-import ./pages { open_small_firm, reconciliation }
+import test_tabs { BrowserTab, css, open_tab }
+import ./pages { choose_bar, choose_step, open_small_firm, reconciliation }
+import ./rules/figures { read_hundredths }
 
 with test_tabs
 
@@ -32,4 +33,26 @@ test "the page and a bill both fit a phone" {
 test "clicking and typing at random breaks nothing" {
   set_time_limit(120s)
   open_small_firm().run_random_steps(50)
+}
+
+fn is_reconciled(tab: BrowserTab) -> Bool {
+  figures = tab.texts(css(".reconciliation .sum")).filter_map(text => read_hundredths(text))
+  [recorded, gains, lost, outstanding, cash] = figures else return false
+  recorded > 0 and recorded + gains - lost - outstanding == cash
+}
+
+test "the sample's figures reconcile on the screen as the reader digs in" {
+  set_time_limit(120s)
+  tab = open_tab("/")
+  expect is_reconciled(tab)
+  choose_step(tab, :aimed_cut)
+  expect is_reconciled(tab)
+  choose_bar(tab, "task", "Research")
+  expect is_reconciled(tab)
+  choose_bar(tab, "seniority", "Trainee")
+  expect is_reconciled(tab)
+  tab.click("Clear all")
+  expect is_reconciled(tab)
+  tab.type("As of", "10")
+  expect is_reconciled(tab)
 }
