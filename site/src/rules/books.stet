@@ -9,16 +9,24 @@ pub data Books { bills: List<Bill> = [], unbilled: List<Entry> = [] }
 
 pub fn Books.entries(self) -> List<Entry> { @unbilled + @bills.flat_map(bill => bill.entries) }
 
+pub spec fn Books.has_billed(self, entry: Entry, day: Date) -> Bool {
+  any bill in @bills { bill.terms.issued <= day and bill.entries.has(entry) }
+}
+
 // Where all of the work stood at the end of `day`.
 pub fn Books.trails(self, day: Date) -> List<Trail> {
   // Each entry that had been recorded by then is there, and only once.
   spec recorded = @unbilled + @bills.flat_map(bill => bill.entries)
   claim result.map(trail => trail.entry) == recorded.filter(entry => entry.date <= day)
 
+  // Nobody is shown as having lost anything on work that hadn't been billed by then.
+  claim every trail in result { trail.flow.lost.sum() == 0 or @has_billed(trail.entry, day) }
+
   var found = unbilled_trails(@unbilled, day)
   for at, bill in @bills {
     invariant found.map(trail => trail.entry)
       == (@unbilled + @bills[..at].flat_map(it => it.entries)).filter(entry => entry.date <= day)
+    invariant every trail in found { trail.bill is none or @has_billed(trail.entry, day) }
 
     found.append(bill.trails(day))
   }

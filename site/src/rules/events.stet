@@ -75,6 +75,18 @@ pub fn apply(edit lines: List<Trail>, event: Event) fails Refusal {
     is_shared(old lines, lines, event.cents)
   }
 
+  // Each amount is counted at its own step, and a payment is never counted as a loss.
+  claim if succeeds {
+    every i, line in old lines {
+      match event.action {
+        :aimed_cut(_, approver) => has_lost(line, lines[i], :aimed_cut, approver)
+        :general_cut(approver) => has_lost(line, lines[i], :general_cut, approver)
+        :write_off(approver) => has_lost(line, lines[i], :write_off, approver)
+        :payment => lines[i].flow.lost == line.flow.lost
+      }
+    }
+  }
+
   match event.action {
     :aimed_cut(id, approver) => cut_one(edit lines, id, approver, event.cents)
     :general_cut(approver) => cut_all(edit lines, :general_cut, approver, event.cents)

@@ -69,7 +69,6 @@ pub type Flow {
 }
   // It reconciles with the recorded value to the cent.
   claim @standard + @gain == @lost.sum() + @unbilled + @owed + @cash
-  // So all that's lost comes out of work that has been billed.
   claim @unbilled <= @standard
 
 pub fn Flow.empty() -> Flow { Flow {} }
