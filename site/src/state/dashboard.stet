@@ -43,7 +43,10 @@ pub fn clear() {
   @focus = Focus {}
 }
 
-pub fn start_over() {
+// Choices belong to one set of books, which another tab can replace at any time.
+task start_over {
+  restart on library.sheet
+
   clear()
   close_bill()
   calendar.go_to_end()

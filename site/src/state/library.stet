@@ -10,7 +10,7 @@ pub data Sheet is Json { name: Text, text: Text }
 pub data Saved is Json { sheet: Sheet? = none, trials: List<Trial> = [] }
 
 live saved = storage.slot("books", Saved {})
-live sheet = @saved.value.sheet
+pub live sheet = @saved.value.sheet
 live sheet_books = if @sheet is some(sheet) { readable_books(sheet.text) } else { none }
 live original = @sheet_books else sample_books()
 live amended = amend(@original, @added)

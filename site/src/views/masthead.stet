@@ -6,7 +6,6 @@ import widgets/dialog
 import widgets/toasts
 import ../sheet/reading { read_books }
 import ../sheet/writing { write_books }
-import ../state/dashboard
 import ../state/library { Sheet }
 
 pub view Masthead() {
@@ -65,5 +64,4 @@ fn switch_to(sheet: Sheet?) {
   }
 
   library.open(sheet)
-  dashboard.start_over()
 }

@@ -1,4 +1,4 @@
-import test_tabs { BrowserTab, css }
+import test_tabs { BrowserTab, css, open_tab }
 import ../pages { chips, choose_bar, open_small_firm, reconciliation }
 import ../small_firm { small_firm }
 
@@ -52,4 +52,13 @@ test "saved books that can't be read are replaced by the sample, with a warning"
   tab = open_small_firm()
   tab.store(:local, "books", each("not JSON", `{"sheet":{"name":"a.csv","text":"nonsense"}}`))
   expect tab.is_visible("The books saved in this browser couldn't be read, so this is the sample.")
+}
+
+test "a half-typed change isn't carried over to books that another tab opens" {
+  tab = open_small_firm()
+  choose_bar(tab, "client", "Acme")
+  tab.click("Open bill B3")
+  tab.type("Amount", "50")
+  choose_file(open_tab("/"), small_firm.replace("Acme", "Zed"))
+  expect not tab.is_visible("Add to the bill") and chips(tab).is_empty()
 }
