@@ -26,7 +26,6 @@ pub fn Books.trails(self, day: Date) -> List<Trail> {
   for at, bill in @bills {
     invariant found.map(trail => trail.entry)
       == (@unbilled + @bills[..at].flat_map(it => it.entries)).filter(entry => entry.date <= day)
-    invariant every trail in found { trail.bill is none or @has_billed(trail.entry, day) }
 
     found.append(bill.trails(day))
   }

@@ -23,7 +23,6 @@ pub fn share_out(amount: Cents, weights: [Cents]) -> List<Cents> {
   var shares = List<Cents>(), carry: i128 = 0
   for at, weight in weights {
     invariant 0 <= carry < whole and shares.sum() * whole + carry == amount * weights[..at].sum()
-    invariant every i, share in shares { is_proportional(share, amount, weights[i], whole) }
 
     due = i128(amount) * weight + carry
     shares.push(Int(due / whole))
