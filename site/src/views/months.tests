@@ -1,5 +1,5 @@
 import test_tabs { css }
-import ../pages { chips, open_small_firm, reconciliation }
+import ../pages { chips, choose_bar, open_small_firm, reconciliation }
 
 with test_tabs
 
@@ -18,4 +18,11 @@ test "the months are drawn to one scale" {
   unbilled = tab.bounding_box(css(".month:last-child .step-unbilled")).height
   expect cash > 50.0 and (unbilled - cash * 600.0 / 1665.0).abs() < 1.0
   expect tab.texts(css("#months b")) == ["$4.2k", "$1.1k", "$600"]
+}
+
+test "the months follow every filter but their own" {
+  tab = open_small_firm()
+  choose_bar(tab, "client", "Bolt")
+  tab.click("January 2026")
+  expect tab.texts(css("#months b")) == ["$1.2k", "$400"]
 }

@@ -49,3 +49,10 @@ test "choosing an approver shows whose work they cut, and the books still reconc
   choose_step(tab, :cash)
   expect chips(tab) == ["Step: Cash"]
 }
+
+test "a cell is shaded by its size beside the largest" {
+  tab = open_small_firm()
+  tab.click(switch)
+  style = tab.attribute(css("#people tbody tr:first-child .step-general_cut"), "style") else ""
+  expect style.contains("--heat: 33.3")
+}

@@ -87,3 +87,22 @@ test "two tabs can't both collect the same balance" {
   tabs[1].click("Undo them")
   expect reconciliation(tabs[1]) == untouched
 }
+
+test "undo takes back only the latest change to the open bill" {
+  set_time_limit(120s)
+  tab = open_small_firm()
+  for (bill, kind, amount) in [
+    ("B2", "Write-off", "10"), ("B2", "Payment", "20"), ("B3", "Payment", "40"),
+  ] {
+    tab.click("Open bill {bill}")
+    tab.type("Try a change", kind)
+    tab.type("Amount", amount)
+    tab.click("Add to the bill")
+    tab.click("Close")
+  }
+
+  tab.click("Open bill B2")
+  tab.click("Undo your last change")
+  tab.click("Close")
+  expect tab.is_visible("Write-offs: $730.00") and tab.is_visible("Cash: $1,780.00")
+}

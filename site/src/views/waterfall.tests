@@ -1,5 +1,5 @@
 import test_tabs { css }
-import ../pages { open_small_firm }
+import ../pages { choose_bar, choose_step, open_small_firm }
 
 with test_tabs
 
@@ -19,4 +19,18 @@ test "each bar is drawn between the right levels" {
     expect (box.y - whole.y - whole.height * F64(5700 - tops[i]) / 5700.0).abs() < 1.0
     expect (box.height - whole.height * F64(tops[i] - bottoms[i]) / 5700.0).abs() < 1.0
   }
+}
+
+test "a gain that rises above the standard value stays inside the chart" {
+  tab = open_small_firm()
+  choose_bar(tab, "client", "Acme")
+  choose_bar(tab, "partner", "Quinn")
+  expect (tab.attribute("Billed: $650.00", "style") else "").contains("--size: 100")
+}
+
+test "the chosen step is explained, with its exact amount" {
+  tab = open_small_firm()
+  choose_step(tab, :overrun)
+  expect tab.texts(css(".caption"))
+    == ["Fixed-fee overruns: $400.00. Work that a fixed fee didn't cover."]
 }
