@@ -33,10 +33,33 @@
 }
 
 html, body { background: var(--paper); font-variant-numeric: tabular-nums; }
-main { display: grid; grid-template-columns: minmax(0, 1fr); gap: 1rem; padding: 1rem var(--gutter) 3rem; }
 
-.panel { display: flex; flex-direction: column; gap: 0.6rem; min-width: 0; padding: 1rem 1.2rem; border: 1px solid var(--border); border-radius: 10px; background: var(--background); }
-.panel > header { display: flex; flex-wrap: wrap; align-items: start; justify-content: space-between; gap: 0.5rem 1rem; }
+main {
+  display: grid;
+  grid-template-columns: minmax(0, 1fr);
+  gap: 1rem;
+  padding: 1rem var(--gutter) 3rem;
+}
+
+.panel {
+  display: flex;
+  flex-direction: column;
+  gap: 0.6rem;
+  min-width: 0;
+  padding: 1rem 1.2rem;
+  border: 1px solid var(--border);
+  border-radius: 10px;
+  background: var(--background);
+}
+
+.panel > header {
+  display: flex;
+  flex-wrap: wrap;
+  align-items: start;
+  justify-content: space-between;
+  gap: 0.5rem 1rem;
+}
+
 main h2 { font: 400 1.4rem / 1.25 var(--font-heading); }
 .panel hgroup p { font-size: 0.82rem; }
 
@@ -46,7 +69,14 @@ main h2 { font: 400 1.4rem / 1.25 var(--font-heading); }
   .pair { grid-template-columns: minmax(0, 2fr) minmax(0, 1fr); }
 }
 
-.swatch { display: inline-block; flex: none; width: 0.7rem; height: 0.7rem; border-radius: 2px; background: var(--fill); }
+.swatch {
+  display: inline-block;
+  flex: none;
+  width: 0.7rem;
+  height: 0.7rem;
+  border-radius: 2px;
+  background: var(--fill);
+}
 
 @media (max-width: 48rem) {
   .panel { padding-inline: 0.75rem; }

@@ -1,1 +1,2 @@
 .link { white-space: nowrap; }
+.badge { margin-inline: 0.4rem 0; }

@@ -1,5 +1,20 @@
 .months { flex: 1; display: flex; min-height: 15rem; overflow-x: auto; }
-.month { flex: 1 0 1.6rem; display: grid; grid-template: 1fr auto / minmax(0, 1fr); align-items: stretch; gap: 0.3rem; min-width: 0; max-width: 6rem; padding: 1.3rem 3px 0.3rem; border-radius: 5px; text-align: center; outline-offset: -2px; container-type: inline-size; }
+
+.month {
+  flex: 1 0 1.6rem;
+  display: grid;
+  grid-template: 1fr auto / minmax(0, 1fr);
+  align-items: stretch;
+  gap: 0.3rem;
+  min-width: 0;
+  max-width: 6rem;
+  padding: 1.3rem 3px 0.3rem;
+  border-radius: 5px;
+  text-align: center;
+  outline-offset: -2px;
+  container-type: inline-size;
+}
+
 .month:hover { background: var(--muted); }
 .month[aria-pressed="true"] { background: var(--selected); }
 .pile { display: flex; flex-direction: column-reverse; contain: size; }

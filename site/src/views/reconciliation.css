@@ -1,12 +1,30 @@
-.reconciliation { display: flex; justify-content: space-between; gap: 0.5rem 1rem; margin: 0; padding: 0.25rem 0.25rem 0.5rem; }
+.reconciliation {
+  display: flex;
+  justify-content: space-between;
+  gap: 0.5rem 1rem;
+  margin: 0;
+  padding: 0.25rem 0.25rem 0.5rem;
+}
+
 div { position: relative; flex: auto; }
-div + div { padding-left: 3.25rem; }
+div + div { padding-left: min(3.25rem, 3.4vw); }
 div:last-child { flex: none; }
 dt { display: flex; align-items: center; gap: 0.4rem; font-weight: 600; color: var(--foreground); }
+dt, .sum { white-space: nowrap; }
 dd { margin: 0; }
 .sum { font: clamp(1.25rem, 2.2vw, 2rem) / 1.25 var(--font-heading); }
 .aside { color: var(--muted-foreground); font-size: 0.8rem; }
-.sign { position: absolute; left: 0; top: 50%; translate: 0 -50%; font-size: 1.5rem; font-weight: 400; color: var(--muted-foreground); }
+
+.sign {
+  position: absolute;
+  left: 0;
+  top: 50%;
+  translate: 0 -50%;
+  font-size: 1.5rem;
+  font-weight: 400;
+  color: var(--muted-foreground);
+}
+
 .step-cash .sum { color: var(--success); }
 
 /* On a narrow screen it's set out as a column of figures, with a rule above the answer. */
