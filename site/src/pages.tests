@@ -5,12 +5,11 @@ import ./rules/steps { Step }
 import ./small_firm { small_firm }
 import ./state/library { Saved, Sheet }
 
-pub fn open_small_firm() -> BrowserTab {
-  tab = open_blank_tab()
-  tab.store(:local, "books", json.encode(Saved {
-    sheet: Sheet { name: "small.csv", text: small_firm },
-  }))
+pub fn open_small_firm() -> BrowserTab { open_sheet(small_firm) }
 
+pub fn open_sheet(text: Str) -> BrowserTab {
+  tab = open_blank_tab()
+  tab.store(:local, "books", json.encode(Saved { sheet: Sheet { name: "small.csv", text } }))
   tab.visit("/")
   tab
 }

@@ -25,3 +25,9 @@ pub const small_firm = """
   payment,2026-03-15,B1,,,,,,,,,,,1440,,
   payment,2026-03-20,B2,,,,,,,,,,,300,,
   """
+
+// The same books, except that Rae, who leads no matter, agreed B1's rates, and Pat agreed the fee
+// for Quinn's B2. B3 still names nobody.
+pub const agreed_by_others = small_firm
+  .replace("bill,2026-02-01,B1,,,,,,,,,,,,,", "bill,2026-02-01,B1,,,,,,,,,,,,Rae,")
+  .replace(",1200,,", ",1200,Pat,")

@@ -1,7 +1,7 @@
 import ../rules/flow { Losses }
 import ../rules/helpers { day }
 import ../rules/totals { total }
-import ../small_firm { small_firm }
+import ../small_firm { agreed_by_others, small_firm }
 
 test "the small firm's books come to the totals that were worked out by hand" {
   flow = total(read_books(small_firm).trails(day("2026-04-30")))
@@ -14,6 +14,11 @@ test "the small firm's books come to the totals that were worked out by hand" {
     general_cut: 240_00,
     write_off: 720_00,
   }
+}
+
+test "a bill's terms were agreed by its approver, or else by the matter's partner" {
+  expect read_books(agreed_by_others).bills.map(bill => bill.terms.agreed_by)
+    == ["Rae", "Pat", "Quinn"]
 }
 
 test "a sheet may be saved as a spreadsheet saves it" {

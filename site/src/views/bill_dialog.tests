@@ -1,5 +1,6 @@
 import test_tabs { css, wait }
-import ../pages { choose_bar, open_small_firm, table_rows }
+import ../pages { choose_bar, open_sheet, open_small_firm, table_rows }
+import ../small_firm { agreed_by_others }
 
 with test_tabs
 
@@ -22,6 +23,16 @@ test "a bill shows its history, and where each amount landed, whatever the filte
   ]
   tab.press("escape")
   expect tab.count(css(".history")) == 0
+}
+
+test "a bill names who agreed its rates or its fee" {
+  tab = open_sheet(agreed_by_others)
+  tab.click("Open bill B1")
+  expect tab.texts(css(".history li"))[1] == "Rate discount −$300.00 Agreed by Rae"
+  tab.click("Close")
+  tab.click("Open bill B2")
+  expect tab.texts(css(".history li"))[1]
+    == "Fixed-fee overrun −$400.00 A fee of $1,200.00, agreed by Pat"
 }
 
 test "an entry leads to its bill" {

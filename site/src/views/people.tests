@@ -1,5 +1,6 @@
 import test_tabs { BrowserTab, css }
-import ../pages { chart, chips, choose_step, open_small_firm, reconciliation }
+import ../pages { chart, chips, choose_step, open_sheet, open_small_firm, reconciliation }
+import ../small_firm { agreed_by_others }
 
 with test_tabs
 
@@ -23,6 +24,19 @@ test "the switch moves each loss from its worker to its approver" {
   tab.click(switch)
   expect heat_map(tab) == ["Quinn – $400 – $240 $720 $1.4k 69.4%", "Pat $300 – $300 – – $600 30.6%"]
   expect tab.texts(css("#people hgroup b")) == ["$1,960.00"]
+}
+
+test "discounts and overruns are under who agreed the terms, and not who leads the matter" {
+  tab = open_sheet(agreed_by_others)
+  tab.click(switch)
+  expect heat_map(tab) == [
+    "Quinn – – – $240 $720 $960 49.0%",
+    "Pat – $400 $300 – – $700 35.7%",
+    "Rae $300 – – – – $300 15.3%",
+  ]
+  expect chart(tab, "partner") == ["Pat $1.6k 52.0%", "Quinn $400 19.0%"]
+  tab.click("Filter by Pat")
+  expect chart(tab, "partner") == ["Quinn $400 19.0%", "Pat $300 10.0%"]
 }
 
 test "choosing a worker shows who cut their work" {
