@@ -30,13 +30,39 @@ pub fn Refusal.reason(self) -> Text {
 
 pub fn total_owed(lines: [Trail]) -> Cents { lines.sum(line => line.flow.owed) }
 
-// The line has lost `cents` of what was owed on it, in this way and no other.
+// Whatever is no longer owed on the line was lost at this step, under this approver and no other.
 spec fn has_lost(was: Trail, now: Trail, kind: LossKind, approver: Str) -> Bool {
   cents = was.flow.owed - now.flow.owed
-  now.flow.lost.to(kind) == was.flow.lost.to(kind) + cents
-    and now.flow.lost.sum() == was.flow.lost.sum() + cents
+  cents >= 0
     and now.flow.cash == was.flow.cash
-    and (cents == 0 or now.losses.last() is some(loss) and loss.approver == approver)
+    and now.flow.gain == was.flow.gain
+    and every other: LossKind {
+      now.flow.lost.to(other) == was.flow.lost.to(other) + if other == kind { cents } else { 0 }
+    }
+    and every other: LossKind {
+      every name: Text {
+        now.approved(other, name)
+          == was.approved(other, name) + if other == kind and name == approver { cents } else { 0 }
+      }
+    }
+}
+
+// Whatever is no longer owed on the line has become cash, and none of it was lost.
+spec fn has_collected(was: Trail, now: Trail) -> Bool {
+  cents = was.flow.owed - now.flow.owed
+  cents >= 0
+    and now.flow.cash == was.flow.cash + cents
+    and now.flow.gain == was.flow.gain
+    and now.flow.lost == was.flow.lost
+    and now.losses == was.losses
+}
+
+// What's owed on the entry with this id has fallen by `cents`, and no other line has changed.
+spec fn is_aimed(was: [Trail], now: [Trail], id: Str, cents: Int) -> Bool {
+  now.size == was.size
+    and was.find_where(line => line.entry.id == id) is some(at)
+    and now[at].flow.owed == was[at].flow.owed - cents
+    and every i, line in was { i == at or now[i] == line }
 }
 
 // What's owed has fallen by `cents` in all, and on each line in proportion to what it owed.
@@ -54,38 +80,38 @@ pub spec fn is_same_work(was: [Trail], now: [Trail]) -> Bool {
     and every i, line in was { now[i].entry == line.entry and now[i].bill == line.bill }
 }
 
+// The rule for one event: `now` is how the lines stand after it, if `was` is how they stood before.
+pub spec fn follows(was: [Trail], now: [Trail], event: Event) -> Bool {
+  is_same_work(was, now)
+    // A cut that's aimed at one entry stays there, and anything else is shared.
+    and match event.action {
+      :aimed_cut(id, _) => is_aimed(was, now, id, event.cents)
+      else => is_shared(was, now, event.cents)
+    }
+    // Each amount is counted at its own step, and a payment is never counted as a loss.
+    and every i, line in was {
+      match event.action {
+        :aimed_cut(_, approver) => has_lost(line, now[i], :aimed_cut, approver)
+        :general_cut(approver) => has_lost(line, now[i], :general_cut, approver)
+        :write_off(approver) => has_lost(line, now[i], :write_off, approver)
+        :payment => has_collected(line, now[i])
+      }
+    }
+}
+
+// An amount fits if that much is still owed: on its entry if it's aimed, and otherwise on the bill.
+pub spec fn fits(lines: [Trail], event: Event) -> Bool {
+  match event.action {
+    :aimed_cut(id, _) => lines.find_where(line => line.entry.id == id) is some(at)
+      and event.cents <= lines[at].flow.owed
+    else => event.cents <= lines.sum(line => line.flow.owed)
+  }
+}
+
 pub fn apply(edit lines: List<Trail>, event: Event) fails Refusal {
   proved require every line in lines { line.bill is not none }
-  claim is_same_work(old lines, lines)
-  claim if fails { lines == old lines }
-
-  // A cut that's aimed at one entry stays there.
-  claim if succeeds and event.action is :aimed_cut(id, approver) {
-    every i, line in old lines {
-      if line.entry.id == id {
-        has_lost(line, lines[i], :aimed_cut, approver)
-      } else {
-        lines[i] == line
-      }
-    }
-  }
-
-  // Anything else is shared.
-  claim if succeeds and event.action is not :aimed_cut(_, _) {
-    is_shared(old lines, lines, event.cents)
-  }
-
-  // Each amount is counted at its own step, and a payment is never counted as a loss.
-  claim if succeeds {
-    every i, line in old lines {
-      match event.action {
-        :aimed_cut(_, approver) => has_lost(line, lines[i], :aimed_cut, approver)
-        :general_cut(approver) => has_lost(line, lines[i], :general_cut, approver)
-        :write_off(approver) => has_lost(line, lines[i], :write_off, approver)
-        :payment => lines[i].flow.lost == line.flow.lost
-      }
-    }
-  }
+  claim succeeds == fits(old lines, event)
+  claim if fails { lines == old lines } else { follows(old lines, lines, event) }
 
   match event.action {
     :aimed_cut(id, approver) => cut_one(edit lines, id, approver, event.cents)
@@ -99,10 +125,9 @@ fn cut_one(edit lines: List<Trail>, id: Str, approver: Str, cents: Cents) fails 
   proved require every line in lines { line.bill is not none }
   spec target = (old lines).find_where(line => line.entry.id == id)
   claim succeeds == (target is some(at) and cents <= (old lines)[at].flow.owed)
-  claim if succeeds and target is some(at) {
-    lines[at].flow.owed == (old lines)[at].flow.owed - cents
-      and has_lost((old lines)[at], lines[at], :aimed_cut, approver)
-  }
+  claim is_same_work(old lines, lines)
+  claim if fails { lines == old lines } else { is_aimed(old lines, lines, id, cents) }
+  claim every i, line in old lines { has_lost(line, lines[i], :aimed_cut, approver) }
 
   found = lines.find_where(line => line.entry.id == id) else fail Refusal.no_such_entry
   if cents > lines[found].flow.owed { fail Refusal.more_than_owed(lines[found].flow.owed) }
@@ -134,9 +159,7 @@ fn pay(edit lines: List<Trail>, cents: Cents) fails Refusal {
   claim succeeds == (cents <= (old lines).sum(line => line.flow.owed))
   claim is_same_work(old lines, lines)
   claim if fails { lines == old lines } else { is_shared(old lines, lines, cents) }
-  claim every i, line in old lines {
-    lines[i].flow.lost == line.flow.lost and lines[i].flow.gain == line.flow.gain
-  }
+  claim every i, line in old lines { has_collected(line, lines[i]) }
 
   shares = shares_of(lines, cents)
   for at, share in shares { lines[at].collect(share) }

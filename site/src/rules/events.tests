@@ -16,6 +16,19 @@ test "a cut that's aimed at one entry stays there" {
   expect lines.map(line => line.flow.lost.aimed_cut) == [0, 60_00]
 }
 
+test "an aimed cut takes its whole amount, however large" {
+  largest = entry("a", 2400, rate: 100_000_00)
+  var lines = pricing.by_the_hour("B-1", [largest, entry("b", 100)], "Pat")
+  apply(edit lines, Event {
+    date: largest.date,
+    action: :aimed_cut("a", "Pat"),
+    cents: 2_399_999_99,
+  })
+
+  expect lines.map(line => (line.flow.lost.aimed_cut, line.flow.owed))
+    == [(2_399_999_99, 1), (0, 100_00)]
+}
+
 test "an aimed cut can't spill onto other entries" {
   expect after([(:aimed_cut("b", "Pat"), 100_01)]) fails Refusal.more_than_owed(100_00)
   expect after([(:aimed_cut("c", "Pat"), 1)]) fails Refusal.no_such_entry

@@ -23,6 +23,11 @@ pub type Trail {
     @flow.lost.to(kind) == @losses.sum(loss => if loss.kind == kind { loss.cents } else { 0 })
   }
 
+// What's been lost at this step with this partner's approval.
+pub spec fn Trail.approved(self, kind: LossKind, approver: Str) -> Int {
+  @losses.sum(loss => if loss.kind == kind and loss.approver == approver { loss.cents } else { 0 })
+}
+
 pub fn Trail.unbilled(entry: Entry) -> Trail {
   Trail { entry, bill: none, flow: Flow.of_unbilled(entry.standard_value()) }
 }
