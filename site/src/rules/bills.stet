@@ -1,7 +1,7 @@
 // A bill, with the work that's on it and all that has happened to it since.
 import time { Date }
 import ./entries { Entry, Matter }
-import ./events { Event, Refusal, apply, is_same_work }
+import ./events { Event, Refusal, apply, follows }
 import ./pricing
 import ./shares { Cents }
 import ./trails { Trail }
@@ -11,6 +11,22 @@ pub type Basis = hourly | fixed_fee(Cents)
 // `agreed_by` is the partner who agreed the rates or the fee.
 pub data Terms { number: Text, issued: Date, basis: Basis, agreed_by: Text }
 
+// The lines are as the terms price them, before anything has been cut or paid.
+spec fn is_priced(lines: [Trail], terms: Terms) -> Bool {
+  match terms.basis {
+    :hourly => pricing.is_by_the_hour(lines, terms.agreed_by)
+    :fixed_fee(fee) => pricing.is_under_fixed_fee(lines, fee, terms.agreed_by)
+  }
+}
+
+// The lines were priced by the terms, and then took each of the events in turn, by its rule.
+pub spec fn is_settled(lines: [Trail], terms: Terms, events: [Event]) -> Bool {
+  last = events.last() else return is_priced(lines, terms)
+  any was: List<Trail> {
+    is_settled(was, terms, events[..events.size - 1]) and follows(was, lines, last)
+  }
+}
+
 pub type Bill {
   pub readonly terms: Terms,
   pub readonly entries: List<Entry>,
@@ -18,6 +34,15 @@ pub type Bill {
 }
   claim not @entries.is_empty()
   claim every entry in @entries { entry.date <= @terms.issued }
+  // Its events are in order of date, and none is earlier than the bill.
+  claim every event in @events { event.date >= @terms.issued }
+  claim every later in 0..@events.size {
+    every earlier in 0..later { @events[earlier].date <= @events[later].date }
+  }
+
+pub spec fn Bill.events_by(self, day: Date) -> [Event] {
+  @events.filter(event => event.date <= day)
+}
 
 // Returns none if there's no work, or if some of it is dated after the bill.
 pub fn Bill.of(terms: Terms, entries: [Entry]) -> Bill? {
@@ -43,6 +68,7 @@ pub fn Bill.record(edit self, event: Event) fails Refusal {
 pub fn Bill.trails(self, day: Date) -> List<Trail> {
   claim result.map(trail => trail.entry) == @entries.filter(entry => entry.date <= day)
   claim every trail in result { (trail.bill is none) == (day < @terms.issued) }
+  claim if day >= @terms.issued { is_settled(result, @terms, @events_by(day)) }
 
   if day < @terms.issued { unbilled_trails(@entries, day) } else { @settle(day) }
 }
@@ -57,13 +83,17 @@ pub fn unbilled_trails(entries: [Entry], day: Date) -> List<Trail> {
 fn Bill.settle(self, day: Date) -> List<Trail> {
   claim result.size == @entries.size
   claim every i, line in result { line.entry == @entries[i] and line.bill == @terms.number }
+  claim is_settled(result, @terms, @events_by(day))
 
   var lines = match @terms.basis {
     :hourly => pricing.by_the_hour(@terms.number, @entries, @terms.agreed_by)
     :fixed_fee(fee) => pricing.under_fixed_fee(@terms.number, @entries, fee, @terms.agreed_by)
   }
 
-  for event in @events {
+  for at, event in @events {
+    invariant @events[..at].filter(it => it.date <= day) == @events[..at]
+    invariant is_settled(lines, @terms, @events[..at])
+
     if event.date > day { break }
     apply(edit lines, event) catch _ { panic("each event was checked when it was recorded") }
   }

@@ -35,21 +35,27 @@ pub data Entry {
   agreed_rate: Rate,
 } where standard_rate >= least_standard_rate and agreed_rate <= standard_rate
 
+// A value is rounded to the nearest cent, and a half goes up.
+spec fn is_value_of(cents: Int, hundredths: Int, rate: Int) -> Bool {
+  -50 < cents * 100 - hundredths * rate <= 50
+}
+
 pub fn Entry.standard_value(self) -> Cents {
+  claim is_value_of(result, @time, @standard_rate)
   claim result > 0
 
   value_of(@time, @standard_rate)
 }
 
 pub fn Entry.agreed_value(self) -> Cents {
+  claim is_value_of(result, @time, @agreed_rate)
   claim result <= @standard_value()
 
   value_of(@time, @agreed_rate)
 }
 
 fn value_of(hundredths: Hundredths, rate: Rate) -> Cents {
-  // It's the nearest cent, and a half goes up.
-  claim -50 < result * 100 - hundredths * rate <= 50
+  claim is_value_of(result, hundredths, rate)
 
   (hundredths * rate + 50) / 100
 }
