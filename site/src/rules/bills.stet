@@ -1,5 +1,6 @@
 // A bill, with the work that's on it and all that has happened to it since.
 import time { Date }
+import ./audit { passes_audit }
 import ./entries { Entry, Matter }
 import ./events { Event, Refusal, apply, follows }
 import ./pricing
@@ -12,7 +13,7 @@ pub type Basis = hourly | fixed_fee(Cents)
 pub data Terms { number: Text, issued: Date, basis: Basis, agreed_by: Text }
 
 // The lines are as the terms price them, before anything has been cut or paid.
-spec fn is_priced(lines: [Trail], terms: Terms) -> Bool {
+pub spec fn is_priced(lines: [Trail], terms: Terms) -> Bool {
   match terms.basis {
     :hourly => pricing.is_by_the_hour(lines, terms.agreed_by)
     :fixed_fee(fee) => pricing.is_under_fixed_fee(lines, fee, terms.agreed_by)
@@ -34,19 +35,42 @@ pub type Bill {
 }
   claim not @entries.is_empty()
   claim every entry in @entries { entry.date <= @terms.issued }
+  // A cut names its entry by id, so no two may share one.
+  claim @entries.all_distinct(entry => entry.id)
   // Its events are in order of date, and none is earlier than the bill.
   claim every event in @events { event.date >= @terms.issued }
   claim every later in 0..@events.size {
     every earlier in 0..later { @events[earlier].date <= @events[later].date }
   }
 
+// There's a line for each of the bill's entries, in order.
+pub spec fn Bill.is_work_of(self, lines: [Trail]) -> Bool {
+  lines.size == @entries.size
+    and every i, line in lines { line.entry == @entries[i] and line.bill == @terms.number }
+}
+
 pub spec fn Bill.events_by(self, day: Date) -> [Event] {
   @events.filter(event => event.date <= day)
 }
 
-// Returns none if there's no work, or if some of it is dated after the bill.
+// Returns none if there's no work, if some of it is dated after the bill, or if an id is repeated.
 pub fn Bill.of(terms: Terms, entries: [Entry]) -> Bill? {
+  spec is_earlier = every entry in entries { entry.date <= terms.issued }
+  claim (result is not none)
+    == (not entries.is_empty() and is_earlier and entries.all_distinct(entry => entry.id))
+  claim if result is some(bill) {
+    bill.terms == terms and bill.entries == entries and bill.events.is_empty()
+  }
+
   if entries.is_empty() or entries.any(entry => entry.date > terms.issued) { return none }
+  var ids = Set<Text>()
+  for at, entry in entries {
+    invariant every id: Text { ids.has(id) == entries[..at].any(it => it.id == id) }
+
+    if ids.has(entry.id) { return none }
+    ids.add(entry.id)
+  }
+
   Bill { terms, entries }
 }
 
@@ -68,7 +92,11 @@ pub fn Bill.record(edit self, event: Event) fails Refusal {
 pub fn Bill.trails(self, day: Date) -> List<Trail> {
   claim result.map(trail => trail.entry) == @entries.filter(entry => entry.date <= day)
   claim every trail in result { (trail.bill is none) == (day < @terms.issued) }
-  claim if day >= @terms.issued { is_settled(result, @terms, @events_by(day)) }
+  claim if day >= @terms.issued {
+    @is_work_of(result) and is_settled(result, @terms, @events_by(day))
+  }
+
+  claim if day >= @terms.issued { passes_audit(result, self, @events_by(day)) }
 
   if day < @terms.issued { unbilled_trails(@entries, day) } else { @settle(day) }
 }
@@ -81,9 +109,8 @@ pub fn unbilled_trails(entries: [Entry], day: Date) -> List<Trail> {
 }
 
 fn Bill.settle(self, day: Date) -> List<Trail> {
-  claim result.size == @entries.size
-  claim every i, line in result { line.entry == @entries[i] and line.bill == @terms.number }
-  claim is_settled(result, @terms, @events_by(day))
+  claim @is_work_of(result) and is_settled(result, @terms, @events_by(day))
+  claim passes_audit(result, self, @events_by(day))
 
   var lines = match @terms.basis {
     :hourly => pricing.by_the_hour(@terms.number, @entries, @terms.agreed_by)
@@ -98,5 +125,6 @@ fn Bill.settle(self, day: Date) -> List<Trail> {
     apply(edit lines, event) catch _ { panic("each event was checked when it was recorded") }
   }
 
+  proof audit.settled_lines_pass(lines, self, @events_by(day))
   lines
 }

@@ -41,6 +41,11 @@ test "a bill needs work that has already been done" {
   expect Bill.of(terms, [entry("a", 100)]) is none
 }
 
+test "a bill can't have two entries that a cut couldn't tell apart" {
+  terms = Terms { number: "B-1", issued: day("2026-02-01"), basis: :hourly, agreed_by: "Pat" }
+  expect Bill.of(terms, [entry("a", 100), entry("b", 100), entry("a", 200)]) is none
+}
+
 type Move = cut_a | cut_b | trim | write_off | pay
 type Amount = Int where 1 <= it <= 300_00
 
