@@ -2,7 +2,7 @@
 import time { Date }
 import ./audit { passes_audit }
 import ./entries { Entry, Matter }
-import ./events { Event, Refusal, apply, follows }
+import ./events { Event, Refusal, apply, fits, follows }
 import ./pricing
 import ./shares { Cents }
 import ./trails { Trail }
@@ -42,6 +42,8 @@ pub type Bill {
   claim every later in 0..@events.size {
     every earlier in 0..later { @events[earlier].date <= @events[later].date }
   }
+  // No more is ever cut, paid or written off than the bill came to.
+  claim @events.sum(event => event.cents) <= audit.price(@entries, @terms)
 
 // There's a line for each of the bill's entries, in order.
 pub spec fn Bill.is_work_of(self, lines: [Trail]) -> Bool {
@@ -76,8 +78,16 @@ pub fn Bill.of(terms: Terms, entries: [Entry]) -> Bill? {
 
 pub fn Bill.matter(self) -> Matter { @entries[0].matter }
 
+// An event is accepted if it's no earlier than the bill or its other events, and that much is owed.
+pub spec fn Bill.accepts(self, event: Event) -> Bool {
+  event.date >= @terms.issued
+    and (every earlier in @events { earlier.date <= event.date })
+    and fits(@settle(event.date), event)
+}
+
 // An event goes after all the others, so it can't change what an earlier day showed.
 pub fn Bill.record(edit self, event: Event) fails Refusal {
+  claim succeeds == (old self).accepts(event)
   claim @terms == old @terms and @entries == old @entries
   claim @events == if fails { old @events } else { old @events + [event] }
 
@@ -97,6 +107,7 @@ pub fn Bill.trails(self, day: Date) -> List<Trail> {
   }
 
   claim if day >= @terms.issued { passes_audit(result, self, @events_by(day)) }
+  claim audit.has_right_cash(result, @events_by(day))
 
   if day < @terms.issued { unbilled_trails(@entries, day) } else { @settle(day) }
 }

@@ -1,5 +1,6 @@
 // All that a firm has recorded. An entry is kept on its bill, so it can't be on two of them.
 import time { Date, YearMonth }
+import ./audit
 import ./bills { Bill, unbilled_trails }
 import ./entries { Entry }
 import ./events { Event, Refusal }
@@ -22,10 +23,18 @@ pub fn Books.trails(self, day: Date) -> List<Trail> {
   // Nobody is shown as having lost anything on work that hadn't been billed by then.
   claim every trail in result { trail.flow.lost.sum() == 0 or @has_billed(trail.entry, day) }
 
+  // The trails are those that each bill's own claims are about.
+  claim result == unbilled_trails(@unbilled, day) + @bills.flat_map(bill => bill.trails(day))
+
+  // The firm's cash is the payments that had arrived by then.
+  claim result.sum(trail => trail.flow.cash) == @bills.sum(bill => audit.paid(bill.events_by(day)))
+
   var found = unbilled_trails(@unbilled, day)
   for at, bill in @bills {
     invariant found.map(trail => trail.entry)
       == (@unbilled + @bills[..at].flat_map(it => it.entries)).filter(entry => entry.date <= day)
+    invariant found.sum(trail => trail.flow.cash)
+      == @bills[..at].sum(it => audit.paid(it.events_by(day)))
 
     found.append(bill.trails(day))
   }
@@ -34,7 +43,19 @@ pub fn Books.trails(self, day: Date) -> List<Trail> {
 }
 
 pub fn Books.record(edit self, number: Str, event: Event) fails Refusal {
+  spec target = (old @bills).find_where(bill => bill.terms.number == number)
+  claim succeeds == (target is some(at) and (old @bills)[at].accepts(event))
   claim if fails { self == old self }
+
+  // The event goes on the end of that bill, and nothing else changes.
+  claim @unbilled == old @unbilled and @bills.size == old @bills.size
+  claim if succeeds {
+    every i, was in old @bills {
+      @bills[i].terms == was.terms
+        and @bills[i].entries == was.entries
+        and @bills[i].events == if target == i { was.events + [event] } else { was.events }
+    }
+  }
 
   at = @bills.find_where(bill => bill.terms.number == number) else fail Refusal.no_such_bill
   @bills[at].record(event)

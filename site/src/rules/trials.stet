@@ -10,8 +10,25 @@ pub data Trial is Json { bill: Text, event: Event }
 
 pub data Amended { books: Books, misfits: Int = 0 }
 
+spec fn is_added_to(was: Books, now: Books) -> Bool {
+  now.unbilled == was.unbilled and now.bills.size == was.bills.size and every i, bill in was.bills {
+    now.bills[i].terms == bill.terms
+      and now.bills[i].entries == bill.entries
+      and now.bills[i].events.size >= bill.events.size
+      and now.bills[i].events[..bill.events.size] == bill.events
+  }
+}
+
+spec fn event_count(books: Books) -> Int { books.bills.sum(bill => bill.events.size) }
+
 // A saved trial may no longer fit, as when two tabs paid the same balance at the same moment.
 pub fn amend(books: Books, trials: [Trial]) -> Amended {
+  // Trials only add events. The work, the terms and what had already happened stay as they were.
+  claim is_added_to(books, result.books)
+
+  // Each trial is either on its bill, once, or is counted as a misfit.
+  claim event_count(result.books) + result.misfits == event_count(books) + trials.size
+
   var amended = Amended { books }
   for trial in trials {
     amended.books.record(trial.bill, trial.event) catch _ { amended.misfits += 1 }
@@ -24,6 +41,16 @@ pub fn amend(books: Books, trials: [Trial]) -> Amended {
 pub type Preview = blank | refused(reason: Text) | ready(event: Event, shares: List<Int>)
 
 pub fn preview(bill: Bill, date: Date, action: Action, amount: Str) -> Preview {
+  // What's offered is the change that was asked for, and the bill will take it.
+  claim if result is :ready(event, shares) {
+    event.date == date
+      and event.action == action
+      and read_hundredths(amount) == event.cents
+      and bill.accepts(event)
+      and shares.size == bill.entries.size
+      and shares.sum() == event.cents
+  }
+
   if amount.is_blank() { return :blank }
   cents = read_hundredths(amount) else return :refused("Write an amount such as 1,250.50.")
   if cents == 0 { return :refused("The amount has to be more than zero.") }
