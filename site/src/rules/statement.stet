@@ -63,11 +63,13 @@ fn item_for(event: Event) -> Item {
   }
 }
 
-// An entry as a row of the bill's table. Each amount's field is named after its step.
+// An entry as a row of the bill's table. Each amount's field is named after its step, and the table
+// both sorts by it and draws it.
 pub data Line {
   id: Text,
   person: Text,
   work: Text,
+  note: Text,
   standard: Cents,
   discount: Cents,
   overrun: Cents,
@@ -81,12 +83,34 @@ pub data Line {
 
 pub Line is fields.Fields
 
+// Two steps have no column. Nothing on a bill is unbilled, and what was billed is only a subtotal.
+pub fn Line.amount(self, step: Step) -> Cents? {
+  match step {
+    :standard => @standard
+    :discount => @discount
+    :overrun => @overrun
+    :gain => @gain
+    :aimed_cut => @aimed_cut
+    :general_cut => @general_cut
+    :write_off => @write_off
+    :owed => @owed
+    :cash => @cash
+    :unbilled | :billed => none
+  }
+}
+
 pub fn Line.of(trail: Trail) -> Line {
+  claim result.id == trail.entry.id and result.person == trail.entry.person
+  claim every step: Step {
+    step is :unbilled | :billed or result.amount(step) == step.amount(trail.flow)
+  }
+
   (entry, flow) = (trail.entry, trail.flow)
   Line {
     id: entry.id,
     person: entry.person,
     work: "{two_places(entry.time)} h · {entry.task}",
+    note: entry.note,
     standard: flow.standard,
     discount: flow.lost.discount,
     overrun: flow.lost.overrun,

@@ -51,3 +51,22 @@ test "opening a bill pauses a replay, and leaves out what's still to happen" {
   wait(5s)
   expect tab.texts(css(".history li"))[4..] == ["Still owed $2,160.00 As of Feb 28, 2026"]
 }
+
+test "a bill's entries sort by the column that's chosen, and keep their own notes and shares" {
+  tab = open_small_firm()
+  tab.click("Open bill B2")
+  tab.type("Try a change", "Entry cut")
+  tab.type("Entry to cut", "T4, Ann, $225.00")
+  tab.type("Amount", "20")
+  tab.click("Add to the bill")
+  tab.type("Amount", "5")
+  (bo, ann) = (
+    "Bo T3 · 4.00 h · Drafting | – | $1,200.00 | $300.00 | – | $675.00 | $225.00",
+    "Ann T4 · 2.00 h · Research | $5.00 | $400.00 | $100.00 | $20.00 | $205.00 | $75.00",
+  )
+  tab.click(css("#lines th button", text: "Cash"))
+  expect table_rows(tab, "lines") == [ann, bo]
+  expect tab.attribute(css("#lines tr:first-child .who"), "data-tip") == "Check the register"
+  tab.click(css("#lines th button", text: "Entry cuts"))
+  expect table_rows(tab, "lines") == [bo, ann]
+}

@@ -27,16 +27,16 @@ pub view BillLines(lines: List<Trail>, shares: List<Int>) {
       class="lines pin-first"
     >
       view cell(row, field) {
-        at = lines.find_where(line => line.entry.id == row.id) else return
         if Step.from_name(field) is some(step) {
-          cents = step.amount(lines[at].flow)
+          cents = row.amount(step) else panic("that step has no column")
           <span class="step-{step.name}" class.hit={cents > 0 and step.role is :loss(_) | :gain}>
             <Amount cents={cents}/>
           </span>
         } else if field == "share" {
+          at = lines.find_where(line => line.entry.id == row.id) else return
           if shares.get(at) is some(cents) { <b class="share"><Amount cents={cents}/></b> }
         } else {
-          <span class="who" data-tip={lines[at].entry.note}>
+          <span class="who" data-tip={row.note}>
             "{row.person} " <small class="muted">"{row.id} · {row.work}"</small>
           </span>
         }
@@ -50,7 +50,7 @@ pub view BillLines(lines: List<Trail>, shares: List<Int>) {
 
 fn columns(lines: [Trail], has_preview: Bool) -> List<Column> {
   flow = total(lines)
-  steps = Step.all.filter(step => step != :billed and step.amount(flow) > 0)
+  steps = Step.all.filter(step => step is not :unbilled | :billed and step.amount(flow) > 0)
   var shown: List<Column> = [column("id", "Entry")]
   if has_preview {
     shown.push(column("share", "Your change", numeric: true, has_data: false))
