@@ -29,7 +29,17 @@ pub data Choice { dimension: Dimension, name: Text }
 pub data Filter { choices: List<Choice> = [] }
 
 // Two choices in one dimension widen the filter, and choices in different dimensions narrow it.
+pub spec fn Filter.picks(self, entry: Entry) -> Bool {
+  every dimension: Dimension {
+    (every choice in @choices { choice.dimension != dimension }) or any choice in @choices {
+      choice.dimension == dimension and choice.name == dimension.of(entry)
+    }
+  }
+}
+
 pub fn Filter.allows(self, entry: Entry) -> Bool {
+  claim result == @picks(entry)
+
   @choices.all(choice => @choices.has(Choice {
     dimension: choice.dimension,
     name: choice.dimension.of(entry),
@@ -37,10 +47,16 @@ pub fn Filter.allows(self, entry: Entry) -> Bool {
 }
 
 pub fn Filter.select(self, trails: [Trail]) -> List<Trail> {
+  claim result == trails.filter(trail => @picks(trail.entry))
+
   trails.filter(trail => @allows(trail.entry))
 }
 
 pub fn Filter.toggle(edit self, choice: Choice) {
+  claim every other: Choice {
+    @choices.has(other) == ((old @choices).has(other) != (other == choice))
+  }
+
   if @choices.has(choice) {
     @choices.retain(other => other != choice)
   } else {
@@ -50,6 +66,10 @@ pub fn Filter.toggle(edit self, choice: Choice) {
 
 // A chart leaves out its own dimension, so that its other bars stay to be compared and chosen.
 pub fn Filter.without(self, dimension: Dimension) -> Filter {
+  claim every choice: Choice {
+    result.choices.has(choice) == (@choices.has(choice) and choice.dimension != dimension)
+  }
+
   Filter { choices: @choices.filter(choice => choice.dimension != dimension) }
 }
 

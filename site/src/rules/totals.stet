@@ -3,6 +3,8 @@ import ./filters { Dimension }
 import ./flow { Flow, LossKind, Losses }
 import ./trails { Loss, Trail }
 
+part proofs/totals
+
 // Each of the flow's amounts is the sum of that amount over the parts.
 spec fn adds_up(flow: Flow, parts: [Flow]) -> Bool {
   flow.standard == parts.sum(part => part.standard)
@@ -28,11 +30,20 @@ pub fn total(trails: [Trail]) -> Flow {
   sum
 }
 
+// Each trail is in the group that its entry belongs to, and in no other.
+pub spec fn is_grouped(
+  trails: [Trail],
+  dimension: Dimension,
+  groups: Map<Text, List<Trail>>,
+) -> Bool {
+  (every trail in trails { groups.has(dimension.of(trail.entry)) })
+    and every name, group in groups {
+      group == trails.filter(trail => dimension.of(trail.entry) == name)
+    }
+}
+
 pub fn by_group(trails: [Trail], dimension: Dimension) -> Map<Text, List<Trail>> {
-  claim every trail in trails { result.has(dimension.of(trail.entry)) }
-  claim every name, group in result {
-    group == trails.filter(trail => dimension.of(trail.entry) == name)
-  }
+  claim is_grouped(trails, dimension, result)
 
   trails.group_by(trail => dimension.of(trail.entry))
 }
@@ -44,16 +55,53 @@ spec fn shown(people: Map<Text, Losses>, kind: LossKind) -> Int {
   people.values().sum(losses => losses.to(kind))
 }
 
-spec fn counted(losses: [Loss], kind: LossKind, approver: Text?) -> Int {
+pub spec fn counted(losses: [Loss], kind: LossKind, approver: Text?) -> Int {
   losses.sum(loss => if loss.kind == kind and loss.is_by(approver) { loss.cents } else { 0 })
 }
 
-spec fn lost(trails: [Trail], kind: LossKind, approver: Text?) -> Int {
+pub spec fn lost(trails: [Trail], kind: LossKind, approver: Text?) -> Int {
   trails.sum(trail => counted(trail.losses, kind, approver))
+}
+
+// The part of this trail's losses that belongs under this name.
+spec fn belongs(
+  trail: Trail,
+  losses: [Loss],
+  lens: Lens,
+  name: Str,
+  kind: LossKind,
+  only_by: Text?,
+) -> Int {
+  losses.sum(loss => {
+    is_theirs = if lens == :worker { trail.entry.person == name } else { loss.approver == name }
+    if is_theirs and loss.kind == kind and loss.is_by(only_by) { loss.cents } else { 0 }
+  })
+}
+
+// What was lost on this person's work, or what this partner approved.
+pub spec fn lost_under(
+  trails: [Trail],
+  lens: Lens,
+  name: Str,
+  kind: LossKind,
+  only_by: Text?,
+) -> Int {
+  trails.sum(trail => belongs(trail, trail.losses, lens, name, kind, only_by))
+}
+
+spec fn shown_under(people: Map<Text, Losses>, name: Str, kind: LossKind) -> Int {
+  if people.get(name) is some(losses) { losses.to(kind) } else { 0 }
 }
 
 // With `only_by`, it leaves out the losses that anyone else approved.
 pub fn losses_by_person(trails: [Trail], lens: Lens, only_by: Text? = none) -> Map<Text, Losses> {
+  // Each loss is under the right name.
+  claim every name: Text {
+    every kind: LossKind {
+      shown_under(result, name, kind) == lost_under(trails, lens, name, kind, only_by)
+    }
+  }
+
   // The switch moves losses between people, and never changes their total.
   claim every kind: LossKind { shown(result, kind) == lost(trails, kind, only_by) }
   claim if only_by is none {
@@ -65,11 +113,24 @@ pub fn losses_by_person(trails: [Trail], lens: Lens, only_by: Text? = none) -> M
   var found = Map<Text, Losses>()
   for at, trail in trails {
     invariant every kind: LossKind { shown(found, kind) == lost(trails[..at], kind, only_by) }
+    invariant every name: Text {
+      every kind: LossKind {
+        shown_under(found, name, kind) == lost_under(trails[..at], lens, name, kind, only_by)
+      }
+    }
 
     for done, loss in trail.losses {
       invariant every kind: LossKind {
         shown(found, kind)
           == lost(trails[..at], kind, only_by) + counted(trail.losses[..done], kind, only_by)
+      }
+
+      invariant every name: Text {
+        every kind: LossKind {
+          shown_under(found, name, kind)
+            == lost_under(trails[..at], lens, name, kind, only_by)
+              + belongs(trail, trail.losses[..done], lens, name, kind, only_by)
+        }
       }
 
       if not loss.is_by(only_by) { continue }

@@ -6,7 +6,11 @@ import ./shares { Cents }
 pub data Loss { kind: LossKind, approver: Text, cents: Cents }
 
 // With no approver, any loss counts.
-pub fn Loss.is_by(self, approver: Text?) -> Bool { approver is none or approver == @approver }
+pub fn Loss.is_by(self, approver: Text?) -> Bool {
+  claim result == if approver is some(name) { name == @approver } else { true }
+
+  approver is none or approver == @approver
+}
 
 pub type Trail {
   pub readonly entry: Entry,
