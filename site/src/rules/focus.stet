@@ -22,6 +22,11 @@ pub fn Focus.toggle_approver(edit self, name: Str) {
 }
 
 pub fn Focus.steps(self) -> List<Step> {
+  claim result.all_distinct(step => step)
+  claim every step: Step {
+    result.has(step) == if @step is some(chosen) { step == chosen } else { step.role is :loss(_) }
+  }
+
   if @step is some(step) { [step] } else { LossKind.all.map(kind => Step.of(kind)) }
 }
 
@@ -33,12 +38,28 @@ pub fn Focus.title(self) -> Text {
 // How much of the money in focus is on this trail.
 pub fn Focus.amount(self, trail: Trail) -> Cents { @steps().sum(step => @amount_at(step, trail)) }
 
+// An approver narrows only the losses.
+pub spec fn Focus.value_at(self, step: Step, trail: Trail) -> Int {
+  if step.role is :loss(kind) and @approver is some(name) {
+    trail.approved(kind, name)
+  } else {
+    step.value_in(trail.flow)
+  }
+}
+
 pub fn Focus.amount_at(self, step: Step, trail: Trail) -> Cents {
+  claim result == @value_at(step, trail)
+
   :loss(kind) = step.role else return step.amount(trail.flow)
   trail.losses.sum(loss => if loss.kind == kind and loss.is_by(@approver) { loss.cents } else { 0 })
 }
 
 pub fn Focus.parts(self, trails: [Trail]) -> List<Part> {
+  claim result.map(part => part.step) == @steps()
+  claim every part in result {
+    part.cents == trails.sum(trail => @value_at(part.step, trail))
+  }
+
   @steps().map(step => Part { step, cents: trails.sum(trail => @amount_at(step, trail)) })
 }
 

@@ -47,7 +47,25 @@ pub fn Step.of(kind: LossKind) -> Step {
   }
 }
 
+// What the step stands for. The amount billed is worked out from the steps that come before it.
+pub spec fn Step.value_in(self, flow: Flow) -> Int {
+  match self {
+    :standard => flow.standard
+    :unbilled => flow.unbilled
+    :gain => flow.gain
+    :billed => flow.standard + flow.gain - flow.unbilled - (flow.lost.sum() - flow.lost.write_off)
+    :owed => flow.owed
+    :cash => flow.cash
+    :discount => flow.lost.discount
+    :overrun => flow.lost.overrun
+    :aimed_cut => flow.lost.aimed_cut
+    :general_cut => flow.lost.general_cut
+    :write_off => flow.lost.write_off
+  }
+}
+
 pub fn Step.amount(self, flow: Flow) -> Cents {
+  claim result == @value_in(flow)
   claim if @role is :loss(kind) { result == flow.lost.to(kind) }
 
   match self {
@@ -69,7 +87,16 @@ pub fn Step.amount(self, flow: Flow) -> Cents {
 pub data Bar { key step: Step, from: Int, to: Int }
 
 pub fn waterfall(flow: Flow) -> List<Bar> {
-  claim every bar in result { (bar.to - bar.from).abs() == bar.step.amount(flow) }
+  claim result.map(bar => bar.step) == Step.all
+
+  // A total stands on the ground, a gain goes up, and anything else goes down.
+  claim every bar in result {
+    match bar.step.role {
+      :total => bar.from == 0 and bar.to == bar.step.value_in(flow)
+      :gain => bar.to - bar.from == bar.step.value_in(flow)
+      :pending | :loss(_) => bar.from - bar.to == bar.step.value_in(flow)
+    }
+  }
 
   // The bars join up, so the steps lead exactly to what was billed, and then to the cash.
   claim every i in 1..result.size {
