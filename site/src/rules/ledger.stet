@@ -1,6 +1,7 @@
 // The bills and the time entries that are behind the charts.
 import fields
 import time { Date }
+import ./bills { Bill }
 import ./books { Books }
 import ./focus { Focus }
 import ./shares { Cents }
@@ -14,6 +15,16 @@ pub data Sums {
   lost: Cents,
   outstanding: Cents,
   cash: Cents,
+}
+
+// The row has the sums of just this work, and so it reconciles as the whole page does.
+spec fn is_sum_of(sums: Sums, trails: [Trail]) -> Bool {
+  sums.standard == trails.sum(trail => trail.flow.standard)
+    and sums.gain == trails.sum(trail => trail.flow.gain)
+    and sums.outstanding
+      == trails.sum(trail => trail.flow.unbilled) + trails.sum(trail => trail.flow.owed)
+    and sums.cash == trails.sum(trail => trail.flow.cash)
+    and sums.standard + sums.gain - sums.lost - sums.outstanding == sums.cash
 }
 
 pub Sums is fields.Fields
@@ -43,22 +54,47 @@ pub data EntryRow {
 
 pub EntryRow is fields.Fields
 
+spec fn on_bill(trails: [Trail], number: Text?) -> [Trail] {
+  trails.filter(trail => trail.bill == number)
+}
+
 // A row adds up only those of the bill's entries that are among `trails`.
 pub fn bill_rows(books: Books, trails: [Trail], focus: Focus) -> List<BillRow> {
+  claim every row in result { is_sum_of(row.sums, on_bill(trails, row.bill)) }
+
   work = trails.group_by(trail => trail.bill)
-  rows = books.bills.filter_map(bill => BillRow {
+  prove every number, group in work { group == on_bill(trails, number) }
+  rows =
+    books.bills.filter_map(bill => bill_row(bill, try work.get(some(bill.terms.number)), focus))
+  prove every row in rows {
+    work.get(some(row.bill)) is some(group) and is_sum_of(row.sums, group)
+  }
+
+  rows.filter(row => is_listed(row.sums, focus))
+}
+
+fn bill_row(bill: Bill, work: [Trail], focus: Focus) -> BillRow {
+  claim result.bill == bill.terms.number and is_sum_of(result.sums, work)
+
+  BillRow {
     bill: bill.terms.number,
     date: bill.terms.issued,
     client: bill.matter().client,
     matter: bill.matter().title,
     is_fixed_fee: bill.terms.basis != :hourly,
-    sums: sums_of(try work.get(some(bill.terms.number)), focus),
-  })
-
-  rows.filter(row => is_listed(row.sums, focus))
+    sums: sums_of(work, focus),
+  }
 }
 
 pub fn entry_rows(trails: [Trail], focus: Focus) -> List<EntryRow> {
+  claim every row in result {
+    any trail in trails { row.id == trail.entry.id and is_sum_of(row.sums, [trail]) }
+  }
+
+  claim if focus == Focus {} {
+    result.map(row => row.id) == trails.map(trail => trail.entry.id)
+  }
+
   rows = trails.map(trail => EntryRow {
     id: trail.entry.id,
     bill: trail.bill,
@@ -78,6 +114,8 @@ pub fn entry_rows(trails: [Trail], focus: Focus) -> List<EntryRow> {
 fn is_listed(sums: Sums, focus: Focus) -> Bool { focus == Focus {} or sums.in_focus > 0 }
 
 fn sums_of(trails: [Trail], focus: Focus) -> Sums {
+  claim is_sum_of(result, trails)
+
   flow = total(trails)
   Sums {
     in_focus: trails.sum(trail => focus.amount(trail)),

@@ -6,7 +6,7 @@ import ./trails { Loss, Trail }
 part proofs/totals
 
 // Each of the flow's amounts is the sum of that amount over the parts.
-spec fn adds_up(flow: Flow, parts: [Flow]) -> Bool {
+pub spec fn adds_up(flow: Flow, parts: [Flow]) -> Bool {
   flow.standard == parts.sum(part => part.standard)
     and flow.gain == parts.sum(part => part.gain)
     and flow.unbilled == parts.sum(part => part.unbilled)
