@@ -42,15 +42,14 @@ pub fn read_rows(text: Str) -> List<Row> fails Problem {
 }
 
 fn parse(text: Str) -> List<Row> {
-  var reader = csv.named_reader(text, csv.guess_separator(text)), rows = List<Row>()
+  var reader = csv.named_reader(text, separator_in(text)), rows = List<Row>()
   reader.rename_columns(name => name.trim().lower_ascii())
   if not reader.names.has("record") {
     fail Problem { message: "Its first row has no column named record." }
   }
 
   while reader.next() {
-    cells =
-      Column.all.map(column => csv.unescape_formula(unicode.trim(reader.get(column.name) else "")))
+    cells = Column.all.map(column => plain_text(reader.get(column.name) else ""))
     if cells.any(cell => not cell.is_empty()) {
       rows.push(Row { number: reader.row_number, cells })
     }
@@ -58,6 +57,15 @@ fn parse(text: Str) -> List<Row> {
 
   rows
 }
+
+// Only the header is asked, since a note's own lines can look like rows with another separator.
+fn separator_in(text: Str) -> csv.Separator {
+  (header, _) = (text.strip_prefix("\u{feff}") else text).trim().cut('\n')
+  csv.guess_separator(header)
+}
+
+// A spreadsheet's ' mark can have spaces on both sides of it.
+fn plain_text(cell: Str) -> Text { unicode.trim(csv.unescape_formula(unicode.trim(cell))) }
 
 pub fn Row.problem(self, message: Str) -> Problem {
   Problem { message: "Row {@number}: {message}." }

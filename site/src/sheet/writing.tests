@@ -1,3 +1,4 @@
+import ../any_firm { Firm }
 import ../sample/year { sample_books }
 import ../small_firm { agreed_by_others, small_firm }
 import ./reading { read_books }
@@ -17,5 +18,27 @@ test "the download says who agreed each bill's terms" {
     "bill,2026-03-01,B2,,,,,,,,,,,1200.00,Pat,",
     "bill,2026-03-01,B3,,,,,,,,,,,650.00,Quinn,",
   ]
+  expect read_books(write_books(books)) == books
+}
+
+test "any books come back from the download as they were" (firm: Firm) {
+  expect read_books(write_books(firm.books())) == firm.books()
+}
+
+const awkward: List<Text> = ["é", "1", " ", "'", "\"", "=", "-", ",", ";", "\t", "\n", "\r"]
+
+type Awkward = Int where 0 <= it < awkward.size
+
+test "any text that can be opened comes back from the download as it was" (picks: List<Awkward>) {
+  cell = "\"{picks.map(pick => awkward[pick]).join("").replace("\"", "\"\"")}\""
+  if picks.all(pick => awkward[pick].is_blank()) { return }
+  for name in ["Acme", "Ann", "Rae", "T1", "B1", "Goodwill"] {
+    books = read_books(agreed_by_others.replace(name, cell))
+    expect read_books(write_books(books)) == books
+  }
+}
+
+test "a download isn't taken for a sheet with semicolons because a name has some" {
+  books = read_books(small_firm.replace("B1", "\";\n;\n;é\""))
   expect read_books(write_books(books)) == books
 }
