@@ -11,12 +11,18 @@ pub data Focus { step: Step? = none, approver: Text? = none }
 pub data Part { key step: Step, cents: Cents }
 
 pub fn Focus.toggle_step(edit self, step: Step) {
+  claim @step == if old @step == step { none } else { some(step) }
+  claim if step.role is :loss(_) { @approver == old @approver } else { @approver is none }
+
   @step = if @step == step { none } else { step }
   if step.role is not :loss(_) { @approver = none }
 }
 
 // Only losses are approved, so an approver and any other kind of step displace each other.
 pub fn Focus.toggle_approver(edit self, name: Str) {
+  claim if old @approver == name { @approver is none } else { @approver == name }
+  claim if (old @step)?.role is some(:loss(_)) { @step == old @step } else { @step is none }
+
   @approver = if @approver == name { none } else { name }
   if @step is some(step) and step.role is not :loss(_) { @step = none }
 }
@@ -36,7 +42,11 @@ pub fn Focus.title(self) -> Text {
 }
 
 // How much of the money in focus is on this trail.
-pub fn Focus.amount(self, trail: Trail) -> Cents { @steps().sum(step => @amount_at(step, trail)) }
+pub fn Focus.amount(self, trail: Trail) -> Cents {
+  claim result == @steps().sum(step => @value_at(step, trail))
+
+  @steps().sum(step => @amount_at(step, trail))
+}
 
 // An approver narrows only the losses.
 pub spec fn Focus.value_at(self, step: Step, trail: Trail) -> Int {
@@ -65,6 +75,10 @@ pub fn Focus.parts(self, trails: [Trail]) -> List<Part> {
 
 // What a rate is a percentage of. From the bill onward that's only the work that's been billed.
 pub fn Focus.base(self, flow: Flow) -> Cents {
+  // Unbilled work never makes a loss look smaller.
+  claim result
+    == flow.standard - if @step is some(:standard | :unbilled) { 0 } else { flow.unbilled }
+
   if @is_before_billing() { flow.standard } else { flow.billed_work() }
 }
 

@@ -18,8 +18,9 @@ pub data Sums {
 }
 
 // The row has the sums of just this work, and so it reconciles as the whole page does.
-spec fn is_sum_of(sums: Sums, trails: [Trail]) -> Bool {
-  sums.standard == trails.sum(trail => trail.flow.standard)
+spec fn is_sum_of(sums: Sums, trails: [Trail], focus: Focus) -> Bool {
+  sums.in_focus == trails.sum(trail => focus.amount(trail))
+    and sums.standard == trails.sum(trail => trail.flow.standard)
     and sums.gain == trails.sum(trail => trail.flow.gain)
     and sums.outstanding
       == trails.sum(trail => trail.flow.unbilled) + trails.sum(trail => trail.flow.owed)
@@ -60,21 +61,21 @@ spec fn on_bill(trails: [Trail], number: Text?) -> [Trail] {
 
 // A row adds up only those of the bill's entries that are among `trails`.
 pub fn bill_rows(books: Books, trails: [Trail], focus: Focus) -> List<BillRow> {
-  claim every row in result { is_sum_of(row.sums, on_bill(trails, row.bill)) }
+  claim every row in result { is_sum_of(row.sums, on_bill(trails, row.bill), focus) }
 
   work = trails.group_by(trail => trail.bill)
   prove every number, group in work { group == on_bill(trails, number) }
   rows =
     books.bills.filter_map(bill => bill_row(bill, try work.get(some(bill.terms.number)), focus))
   prove every row in rows {
-    work.get(some(row.bill)) is some(group) and is_sum_of(row.sums, group)
+    work.get(some(row.bill)) is some(group) and is_sum_of(row.sums, group, focus)
   }
 
   rows.filter(row => is_listed(row.sums, focus))
 }
 
 fn bill_row(bill: Bill, work: [Trail], focus: Focus) -> BillRow {
-  claim result.bill == bill.terms.number and is_sum_of(result.sums, work)
+  claim result.bill == bill.terms.number and is_sum_of(result.sums, work, focus)
 
   BillRow {
     bill: bill.terms.number,
@@ -88,7 +89,9 @@ fn bill_row(bill: Bill, work: [Trail], focus: Focus) -> BillRow {
 
 pub fn entry_rows(trails: [Trail], focus: Focus) -> List<EntryRow> {
   claim every row in result {
-    any trail in trails { row.id == trail.entry.id and is_sum_of(row.sums, [trail]) }
+    any trail in trails {
+      row.id == trail.entry.id and is_sum_of(row.sums, [trail], focus)
+    }
   }
 
   claim if focus == Focus {} {
@@ -114,7 +117,7 @@ pub fn entry_rows(trails: [Trail], focus: Focus) -> List<EntryRow> {
 fn is_listed(sums: Sums, focus: Focus) -> Bool { focus == Focus {} or sums.in_focus > 0 }
 
 fn sums_of(trails: [Trail], focus: Focus) -> Sums {
-  claim is_sum_of(result, trails)
+  claim is_sum_of(result, trails, focus)
 
   flow = total(trails)
   Sums {

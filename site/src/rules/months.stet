@@ -33,6 +33,7 @@ pub fn months_of_work(trails: [Trail], filter: Filter) -> List<Month> {
   }
 
   claim result.sum(month => month.flow.standard) == charted.sum(trail => trail.flow.standard)
+  claim every i in 1..result.size { result[i - 1].month <= result[i].month }
 
   groups = by_group(filter.without(:month).select(trails), :month)
   months = groups.map((name, work) => Month {

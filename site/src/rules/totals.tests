@@ -40,3 +40,10 @@ test "choices narrow across dimensions and widen within one" {
 
 expect total([]) == Flow.empty()
 expect by_group(three_cuts(), :month).keys() == ["January 2026"]
+
+test "a group is passed over only for others in its own dimension" {
+  filter = Filter { choices: [Choice { dimension: :task, name: "Research" }] }
+  expect filter.passes_over(Choice { dimension: :task, name: "Drafting" })
+  expect not filter.passes_over(Choice { dimension: :task, name: "Research" })
+  expect not filter.passes_over(Choice { dimension: :person, name: "Ann" })
+}
