@@ -1,5 +1,5 @@
 import test_tabs { BrowserTab, css, open_tab }
-import ./pages { choose_bar, choose_step, open_small_firm, reconciliation }
+import ./pages { choose_bar, choose_step, open_sheet, open_small_firm, reconciliation }
 import ./rules/figures { read_hundredths }
 
 with test_tabs
@@ -19,6 +19,22 @@ test "the reconciliation is written out to the cent" {
     "$600 unbilled, $1.6k unpaid",
     "30.5% of recorded value",
   ]
+}
+
+test "the largest amounts are exact to the cent in the browser's own arithmetic" {
+  tab = open_sheet("""
+    record,date,bill,entry,client,matter,partner,person,seniority,task,hours,standard_rate,amount,approver
+    time,2026-01-05,B1,T1,Acme,Lease,Pat,Ann,Trainee,Research,24,100000,,
+    time,2026-01-05,B1,T2,Acme,Lease,Pat,Bo,Partner,Advice,12,100000,,
+    bill,2026-02-01,B1,,,,,,,,,,999999999.99,
+    general cut,2026-02-01,B1,,,,,,,,,,333333333.33,Pat
+    payment,9999-12-31,B1,,,,,,,,,,666666666.63,
+    """)
+  expect reconciliation(tab)
+    == "$3,600,000.00 $996,399,999.99 $333,333,333.33 $0.03 $666,666,666.63"
+  choose_bar(tab, "task", "Advice")
+  expect reconciliation(tab)
+    == "$1,200,000.00 $332,133,333.33 $111,111,111.11 $0.01 $222,222,222.21"
 }
 
 test "the page and a bill both fit a phone" {

@@ -50,6 +50,10 @@ test "opening a bill pauses a replay, and leaves out what's still to happen" {
   tab.click("Open bill B1")
   wait(5s)
   expect tab.texts(css(".history li"))[4..] == ["Still owed $2,160.00 As of Feb 28, 2026"]
+  expect table_rows(tab, "lines") == [
+    "Ann T1 · 5.00 h · Research | $1,000.00 | $100.00 | $300.00 | $60.00 | $540.00",
+    "Pat T2 · 4.00 h · Advice | $2,000.00 | $200.00 | – | $180.00 | $1,620.00",
+  ]
 }
 
 test "a bill's entries sort by the column that's chosen, and keep their own notes and shares" {

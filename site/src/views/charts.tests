@@ -29,7 +29,10 @@ test "bars filter everything but their own chart" {
   tab = open_small_firm()
   choose_bar(tab, "task", "Research")
   expect reconciliation(tab) == "$2,000.00 $0.00 $740.00 $825.00 $435.00"
+  expect tab.is_visible("3 time entries")
   expect chart(tab, "task").size == 3
+  expect tab.attribute(css(".by-client .group:first-child"), "data-tip")
+    == "$640.00, on $1,000.00 of billed work"
   expect chart(tab, "client") == ["Acme $640 64.0%", "Bolt $100 25.0%", "Cove $0 –"]
   choose_bar(tab, "client", "Bolt")
   choose_bar(tab, "client", "Cove")

@@ -22,3 +22,10 @@ test "a finding narrows the page to just that work and that step" {
   expect chips(tab) == ["Step: Fixed-fee overruns", "Client: Bolt"]
   expect tab.is_visible("Nothing stands out in this work.")
 }
+
+test "a finding keeps the filters that it was found under" {
+  tab = open_small_firm()
+  choose_bar(tab, "task", "Research")
+  tab.click(css(".finding.step-overrun"))
+  expect chips(tab) == ["Step: Fixed-fee overruns", "Task: Research", "Client: Bolt"]
+}

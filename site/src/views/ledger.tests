@@ -29,3 +29,15 @@ test "unbilled work is among the entries, and on no bill" {
     "T6 | Unbilled | Mar 2, 2026 | Cy | Cove | Research | 2.00 | $600.00 | $600.00 | – | – | $600.00 | –",
   ]
 }
+
+test "the entries follow the filter, with the most of the chosen step first" {
+  tab = open_small_firm()
+  choose_bar(tab, "task", "Research")
+  choose_step(tab, :standard)
+  tab.click("Time entries")
+  expect table_rows(tab, "ledger") == [
+    "T1 | B1 | Jan 5, 2026 | Ann | Acme | Research | 5.00 | $1,000.00 | $1,000.00 | – | $640.00 | – | $360.00",
+    "T6 | Unbilled | Mar 2, 2026 | Cy | Cove | Research | 2.00 | $600.00 | $600.00 | – | – | $600.00 | –",
+    "T4 | B2 | Feb 3, 2026 | Ann | Bolt | Research | 2.00 | $400.00 | $400.00 | – | $100.00 | $225.00 | $75.00",
+  ]
+}

@@ -41,6 +41,8 @@ test "changes are in the download, and aren't discarded without asking" {
   tab.click("Close")
   choose_file(tab, one_entry)
   tab.click("Cancel")
+  tab.click("Back to the sample")
+  tab.click("Cancel")
   tab.click("Download CSV")
   expect tab.downloads()[0].body.contains("general cut,2026-04-30,B3,,,,,,,,,,,12.34,Quinn")
   choose_file(tab, small_firm)
@@ -61,4 +63,11 @@ test "a half-typed change isn't carried over to books that another tab opens" {
   tab.type("Amount", "50")
   choose_file(open_tab("/"), small_firm.replace("Acme", "Zed"))
   expect not tab.is_visible("Add to the bill") and chips(tab).is_empty()
+}
+
+test "other books open at their latest month" {
+  tab = open_small_firm()
+  tab.type("As of", "0")
+  choose_file(tab, small_firm.replace("Acme", "Zed"))
+  expect tab.texts(css(".day")) == ["As of Apr 30, 2026"]
 }

@@ -1,5 +1,7 @@
 import test_tabs { BrowserTab, css }
-import ../pages { chart, chips, choose_step, open_sheet, open_small_firm, reconciliation }
+import ../pages {
+  chart, chips, choose_bar, choose_step, open_sheet, open_small_firm, reconciliation, table_rows,
+}
 import ../small_firm { agreed_by_others }
 
 with test_tabs
@@ -69,4 +71,31 @@ test "a cell is shaded by its size beside the largest" {
   tab.click(switch)
   style = tab.attribute(css("#people tbody tr:first-child .step-general_cut"), "style") else ""
   expect style.contains("--heat: 33.3")
+}
+
+test "an approver's tags and rows follow the filter, and clearing all removes the approver too" {
+  tab = open_small_firm()
+  choose_bar(tab, "task", "Research")
+  tab.click(switch)
+  tab.click("Filter by Quinn")
+  expect tab.texts(css(".waterfall .approved")) == ["$0", "$100", "$0", "$60.00", "$180"]
+  expect table_rows(tab, "ledger") == [
+    "B1 | Feb 1, 2026 | Acme | Lease | $240.00 | $1,000.00 | – | $640.00 | – | $360.00",
+    "B2 | Mar 1, 2026 | Bolt | Merger Fixed fee | $100.00 | $400.00 | – | $100.00 | $225.00 | $75.00",
+  ]
+  tab.click("Clear all")
+  expect chips(tab).is_empty()
+}
+
+test "people and a bill's entries get a second page when they need one" {
+  work = List.filled_by(
+    101,
+    i => "time,2026-01-05,B1,T{i},Acme,Lease,Pat,P{i % 26},Trainee,Advice,1,100,90",
+  )
+  header = "record,date,bill,entry,client,matter,partner,person,seniority,task,hours,standard_rate,agreed_rate"
+  tab = open_sheet("{header}\n{work.join("\n")}\nbill,2026-02-01,B1,,,,,,,,,,")
+  expect tab.texts(css("#people hgroup b")) == ["$1,010.00"]
+  expect tab.is_visible(css("[aria-label='Pages of people']"))
+  tab.click("Open bill B1")
+  expect tab.is_visible(css("[aria-label='Pages of entries']"))
 }

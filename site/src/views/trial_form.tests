@@ -65,6 +65,34 @@ test "the past can't be changed" {
   )
 }
 
+test "a bill with money owed has no form until the latest month" {
+  tab = open_small_firm()
+  tab.type("As of", "2")
+  tab.click("Open bill B3")
+  expect not tab.is_visible("Add to the bill")
+  tab.click("Go to the latest month")
+  expect tab.is_visible("Add to the bill")
+}
+
+test "each kind of cut is under the partner who was chosen to approve it" {
+  set_time_limit(120s)
+  tab = open_small_firm()
+  tab.click("Open bill B3")
+  tab.type("Approved by", "Pat")
+  for (kind, amount) in [("Entry cut", "1"), ("General cut", "2"), ("Write-off", "4")] {
+    tab.type("Try a change", kind)
+    tab.type("Amount", amount)
+    tab.click("Add to the bill")
+  }
+
+  expect tab.texts(css(".history li"))[2..] == [
+    "Cut to T5 −$1.00 Apr 30, 2026 · Pat · Added by you",
+    "General cut −$2.00 Apr 30, 2026 · Pat · Added by you",
+    "Write-off −$4.00 Apr 30, 2026 · Pat · Added by you",
+    "Still owed $643.00 As of Apr 30, 2026",
+  ]
+}
+
 test "two tabs can't both collect the same balance" {
   tabs = [open_small_firm(), open_tab("/")]
   for tab in tabs {
@@ -105,4 +133,14 @@ test "undo takes back only the latest change to the open bill" {
   tab.click("Undo your last change")
   tab.click("Close")
   expect tab.is_visible("Write-offs: $730.00") and tab.is_visible("Cash: $1,780.00")
+}
+
+test "a change that can't be saved still counts, and the page says so" {
+  tab = open_small_firm()
+  tab.set_storage_full(true)
+  tab.click("Open bill B3")
+  tab.type("Amount", "50")
+  tab.click("Add to the bill")
+  expect tab.screen().contains("Your changes couldn't be saved on this device.")
+  expect tab.texts(css(".history li")).last() == "Still owed $600.00 As of Apr 30, 2026"
 }
