@@ -62,11 +62,21 @@ pub fn preview(bill: Bill, date: Date, action: Action, amount: Str) -> Preview {
   :ready(event, List.filled_by(was.size, i => was[i].flow.owed - now[i].flow.owed))
 }
 
+// Everyone who leads a matter, records time as a partner, or has approved anything.
 pub fn partners(books: Books) -> List<Text> {
   var names = Set<Text>()
   for entry in books.entries() {
     names.add(entry.matter.partner)
     if entry.seniority == :partner { names.add(entry.person) }
+  }
+
+  for bill in books.bills {
+    names.add(bill.terms.agreed_by)
+    for event in bill.events {
+      if event.action is :aimed_cut(_, name) | :general_cut(name) | :write_off(name) {
+        names.add(name)
+      }
+    }
   }
 
   names.keys().sorted()

@@ -1,4 +1,5 @@
 import ./bills { Terms }
+import ./entries { Entry }
 import ./helpers { day, entry }
 
 // B-1 is for $300 of entry a and $100 of entry b, and B-2 is for $100 of entry c.
@@ -30,4 +31,12 @@ test "a preview shows how an amount would land, up to all that's owed" {
   expect preview(bill, date, :payment, "400.01")
     == :refused("That won't fit: only $400.00 is still owed on it.")
   expect preview(bill, date, :payment, " ") == :blank
+}
+
+test "any partner may approve a trial, even one who has only approved things before" {
+  terms = Terms { number: "B-1", issued: day("2026-02-01"), basis: :hourly, agreed_by: "Rae" }
+  work = [entry("a", 100), Entry { ..entry("b", 100), person: "Quinn", seniority: :partner }]
+  var bill = Bill.of(terms, work) else panic("the work is earlier")
+  bill.record(Event { date: terms.issued, action: :write_off("Sam"), cents: 1 })
+  expect partners(Books { bills: [bill] }) == ["Pat", "Quinn", "Rae", "Sam"]
 }
