@@ -2,6 +2,7 @@ import widgets/dialog { ConfirmDialog }
 import widgets/toasts { ToastList }
 import widgets/tooltips { Tooltips }
 import ./state/dashboard
+import ./state/library
 import ./views/bill_dialog { BillDialog }
 import ./views/charts { Charts }
 import ./views/findings { Findings }
@@ -14,6 +15,9 @@ import ./views/people { People }
 import ./views/reconciliation { Reconciliation }
 import ./views/toolbar { Toolbar }
 import ./views/waterfall { Waterfall }
+
+// No handler undoes all of a reader's changes without asking.
+claim before library.undo_all() { dialog.confirm returned true }
 
 view Page() {
   <Masthead/>
