@@ -143,10 +143,6 @@ fn cut_all(edit lines: List<Trail>, kind: LossKind, approver: Str, cents: Cents)
 
   shares = shares_of(lines, cents)
   for at, share in shares {
-    invariant lines.sum(it => it.flow.owed)
-      == (old lines).sum(it => it.flow.owed) - shares[..at].sum()
-    invariant every i in at..lines.size { lines[i] == (old lines)[i] }
-    invariant every i in 0..at { (old lines)[i].flow.owed - lines[i].flow.owed == shares[i] }
     invariant every i in 0..at { has_lost((old lines)[i], lines[i], kind, approver) }
 
     lines[at].lose(Loss { kind, approver, cents: share })

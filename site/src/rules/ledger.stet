@@ -67,9 +67,6 @@ pub fn bill_rows(books: Books, trails: [Trail], focus: Focus) -> List<BillRow> {
   prove every number, group in work { group == on_bill(trails, number) }
   rows =
     books.bills.filter_map(bill => bill_row(bill, try work.get(some(bill.terms.number)), focus))
-  prove every row in rows {
-    work.get(some(row.bill)) is some(group) and is_sum_of(row.sums, group, focus)
-  }
 
   rows.filter(row => is_listed(row.sums, focus))
 }

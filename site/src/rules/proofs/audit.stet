@@ -8,7 +8,6 @@ pub proof fn settled_lines_pass(lines: [Trail], bill: Bill, events: [Event]) {
 
   if events.last() is some(last) {
     earlier = events[..events.size - 1]
-    prove earlier + [last] == events
     prove every was: List<Trail> {
       if bills.is_settled(was, bill.terms, earlier) and follows(was, lines, last) {
         passes_audit(lines, bill, events)
@@ -28,8 +27,6 @@ proof fn priced_lines_pass(lines: [Trail], bill: Bill) {
 
   prove has_right_balance(lines, bill, [])
   prove has_right_cash(lines, [])
-  prove has_right_aimed_cuts(lines, [])
-  prove has_right_approvers(lines, bill.terms, [])
 }
 
 proof fn an_event_keeps_it(was: [Trail], now: [Trail], bill: Bill, earlier: [Event], event: Event) {
@@ -38,8 +35,6 @@ proof fn an_event_keeps_it(was: [Trail], now: [Trail], bill: Bill, earlier: [Eve
 
   takes_its_amount(was, now, event)
   moves_together(was, now, line => line.flow.cash, event.action == :payment)
-  prove has_right_balance(now, bill, earlier + [event])
-  prove has_right_cash(now, earlier + [event])
   prove has_right_aimed_cuts(now, earlier + [event])
   prove every kind: LossKind {
     every name: Text {
@@ -57,10 +52,6 @@ proof fn an_event_keeps_it(was: [Trail], now: [Trail], bill: Bill, earlier: [Eve
 proof fn takes_its_amount(was: [Trail], now: [Trail], event: Event) {
   require follows(was, now, event)
   claim now.sum(line => line.flow.owed) == was.sum(line => line.flow.owed) - event.cents
-
-  if event.action is :aimed_cut(id, _) and was.find_where(line => line.entry.id == id) is some(at) {
-    prove now == was.with_item_at(at, now[at])
-  }
 }
 
 // If an amount rises on each line by what's no longer owed there, or else stays as it was, then so

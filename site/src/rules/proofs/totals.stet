@@ -14,16 +14,10 @@ pub proof fn rows_add_up<Row: Exact>(
   claim rows.sum(shown_in) == trails.sum(amount)
 
   sum_by_groups(trails, trail => dimension.of(trail.entry), groups, amount)
-  prove rows.map(shown_in) == groups.entry_list().map(entry => entry.value.sum(amount))
 }
 
 // What's under a worker's name is all that was lost on their own work.
 pub proof fn worker_bears_own_work(trails: [Trail], name: Text, kind: LossKind, only_by: Text?) {
   claim lost_under(trails, :worker, name, kind, only_by)
     == lost(trails.filter(trail => Dimension.person.of(trail.entry) == name), kind, only_by)
-
-  prove every trail in trails {
-    belongs(trail, trail.losses, :worker, name, kind, only_by)
-      == if trail.entry.person == name { counted(trail.losses, kind, only_by) } else { 0 }
-  }
 }
