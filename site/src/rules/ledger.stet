@@ -63,6 +63,14 @@ spec fn on_bill(trails: [Trail], number: Text?) -> [Trail] {
 pub fn bill_rows(books: Books, trails: [Trail], focus: Focus) -> List<BillRow> {
   claim every row in result { is_sum_of(row.sums, on_bill(trails, row.bill), focus) }
 
+  // Until something is in focus, every bill that has any of this work is listed.
+  claim if focus == Focus {} {
+    every bill in books.bills {
+      (every trail in trails { trail.bill != bill.terms.number })
+        or any row in result { row.bill == bill.terms.number }
+    }
+  }
+
   work = trails.group_by(trail => trail.bill)
   prove every number, group in work { group == on_bill(trails, number) }
   rows =

@@ -51,6 +51,11 @@ pub fn preview(bill: Bill, date: Date, action: Action, amount: Str) -> Preview {
       and shares.sum() == event.cents
   }
 
+  // An amount that the bill would take is never turned down.
+  claim if not amount.is_blank() and read_hundredths(amount) is some(typed) and typed > 0 {
+    (result is :ready(_, _)) == bill.accepts(Event { date, action, cents: typed })
+  }
+
   if amount.is_blank() { return :blank }
   cents = read_hundredths(amount) else return :refused("Write an amount such as 1,250.50.")
   if cents == 0 { return :refused("The amount has to be more than zero.") }
