@@ -35,37 +35,59 @@ It's written in Stet, whose pages are experimental. It has only been tried in Ch
 - Choosing an approver narrows the losses in the bar charts and the tables. It leaves out no work,
   so the reconciliation, the waterfall's bars, the leads and the months stay as they were.
 - A loss is given as a percentage of billed work, so slow billing doesn't flatter anyone.
-- A change that you add is dated at the end of the books' last month.
+- A change that you add is dated at the end of the books' last month. Its approver can be anyone who
+  leads a matter, records time as a partner, or has approved something in the books.
 
 ## The rules, and how they're checked
 
-These are **proved** of the code in site/src/rules, for any books, whenever that code returns.
+These are **proved** of the code in site/src/rules, for any books and any day, whenever that code
+returns.
 
 | Rule | Where |
 |-|-|
 | For any set of entries, and so under any filter: recorded value + fixed-fee gains − losses − unbilled − unpaid = cash, to the cent. | flow, totals |
-| Each entry that had been recorded by a given day is counted once. | books |
-| Work that hadn't been billed by that day has lost nothing. | trails, bills, books |
-| A cut aimed at one entry takes its whole amount from that entry, and changes no other. | events |
+| Each entry that had been recorded by that day is counted once, at its hours times its rate, to the nearest cent. | books, entries |
+| Work that hadn't been billed by that day keeps its standard value, and has lost nothing. | trails, bills, books |
+| A bill's work is priced by its own terms, and then takes each event up to that day, in order, by the three rules below. | bills, pricing |
+| A cut aimed at one entry takes its whole amount from that entry, and changes no other. | events, audit |
 | A general cut, a payment, a write-off or a fixed fee is shared in full, and each entry's share is within a cent of its exact proportion. | shares, events, pricing |
-| A payment never counts as a loss, and an amount that's refused changes nothing. | events, books |
-| Losses have the same total at each step, whether they're under workers or approvers. | totals |
-| The waterfall's bars join up, from the first to the last. | steps |
+| A payment becomes cash, and never counts as a loss. The firm's cash is the payments that had arrived. | events, audit, books |
+| What's owed on a bill is its price, less its cuts, payments and write-offs. | audit, bills |
+| A cut or a write-off is under the partner who approved it, and a discount or an overrun is under whoever agreed the bill's terms. | audit, bills |
+| An event is accepted just if its bill exists, it's in order of date, and that much is owed. It goes on that bill alone, and one that's refused changes nothing. | events, bills, books |
+| A change that you try is offered just if the bill would accept it, and its shares add up. Your changes only add events to the books. | trials |
+| A filter picks the work that matches one of its choices in each chart that has any. | filters |
+| Each person's row has the losses on their own work, or those that they approved. Either way, the rows add up to all that was lost on that work, at each step. | totals, people |
+| The waterfall has every step, at its own amount, and its bars join up from the first to the last. | steps |
+| A chart's bar or a month's stack measures just its own work, and together they leave none out. | breakdowns, focus, months |
+| A row of the ledger or of a bill's table has its own work's amounts. With no step or approver chosen, the ledger leaves out no bill or entry that the filter picks. | ledger, statement |
 
-These are **only tested**, mostly against six entries that are worked out by hand in
+It's also proved, in app.stet, that the page only undoes all of your changes after a dialog has
+been answered yes. That relies on Stet's experimental model of pages.
+
+The proofs begin with books that have been read, and end with the values that a view is given. These
+are **only tested**, mostly against six entries that are worked out by hand in
 site/src/small_firm.tests:
 
-- which entries a filter picks, and which person a loss is shown under;
-- that a bill is priced by its own terms, and that its events count in order, from their own dates;
-- the figures in the bar charts and the tables, the percentages, the leads and the previews;
-- all that's drawn, including the sizes of bars, and how money is written;
-- reading and writing CSV, saving, undoing, and two tabs that are open at once.
+- reading and writing CSV, including who agreed a bill's terms, and that no two entries or bills have
+  the same number. These are also tried on generated books, in any order, and on awkward text;
+- reading an amount that's typed, and which client, partner, task or month an entry is listed under;
+- that each view passes the right day, filter and approver to the rules, and draws what they return,
+  including the sizes of bars, and how money is written;
+- the percentages, the leads, the order of bars and rows, a bill's history, and each entry's share in
+  a preview;
+- saving, undoing one change, asking before changes are discarded with their books, and two tabs
+  that are open at once.
+
+Two things are **checked at run time**, and stop the code instead of giving a wrong figure: that no
+sum overflows, and that a bill's events still fit each time that they're replayed.
 
 ## Your own books
 
 A sheet has one row for each record, in any order, except that a bill's events on the same day
 happen in the sheet's order. Dates are written as 2026-03-31. A sheet with a mistake is refused, and
-the page says what's wrong. Any row but a bill's may have a `note`.
+the page says what's wrong. Any row but a bill's may have a `note`. Other columns are ignored, so take
+care over the spelling of `agreed_rate` and `approver`.
 
 | `record` | Needs | May have |
 |-|-|-|
@@ -81,8 +103,9 @@ is for one matter, and an amount can be up to a billion dollars.
 
 ## The code
 
-In site/src, rules/ has the accounting, with no vars or views. sample/ makes up the firm, sheet/
-reads and writes CSV, state/ has what's saved and chosen, and views/ draws it.
+In site/src, rules/ has the accounting, with no vars or views, and rules/proofs/ has its lemmas.
+sample/ makes up the firm, sheet/ reads and writes CSV, state/ has what's saved and chosen, and
+views/ draws it.
 
 The tables, dialogs, tabs, tooltips, toasts, avatars, icons and file button are Stet's own parts.
 There's none for charts, so those are HTML buttons. Two parts that might have fitted were left:
