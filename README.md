@@ -74,8 +74,8 @@ site/src/small_firm.tests:
 - reading an amount that's typed, and which client, partner, task or month an entry is listed under;
 - that each view passes the right day, filter and approver to the rules, and draws what they return,
   including the sizes of bars, and how money is written;
-- the percentages, the leads, the order of bars and rows, a bill's history, and each entry's share in
-  a preview;
+- the percentages, the leads, adding a bar's parts into its label, the order of bars and rows, a
+  bill's history, and each entry's share in a preview;
 - saving, undoing one change, asking before changes are discarded with their books, and two tabs
   that are open at once.
 
