@@ -27,6 +27,13 @@ pub fn choose_bar(tab: BrowserTab, dimension: Str, name: Str) {
 
 pub fn choose_step(tab: BrowserTab, step: Step) { tab.click(css(".waterfall .step-{step.name}")) }
 
+pub fn add_cut(tab: BrowserTab, bill: Str, amount: Str) {
+  tab.click("Open bill {bill}")
+  tab.type("Amount", amount)
+  tab.click("Add to the bill")
+  tab.click("Close")
+}
+
 pub fn chips(tab: BrowserTab) -> List<Text> { tab.texts(css(".toolbar .choice")) }
 
 // Each row of the table that's inside the element with this id, with bars between the cells.

@@ -1,6 +1,6 @@
 import json
 import test_tabs { css, open_tab }
-import ../pages { open_small_firm, reconciliation, table_rows }
+import ../pages { add_cut, open_small_firm, reconciliation, table_rows }
 import ../state/library { Saved }
 
 with test_tabs
@@ -72,6 +72,16 @@ test "a bill with money owed has no form until the latest month" {
   expect not tab.is_visible("Add to the bill")
   tab.click("Go to the latest month")
   expect tab.is_visible("Add to the bill")
+}
+
+test "a change can't be undone from a month in which it doesn't show" {
+  tab = open_small_firm()
+  add_cut(tab, "B3", "50")
+  tab.type("As of", "2")
+  tab.click("Open bill B3")
+  expect not tab.is_visible("Undo your last change")
+  tab.click("Go to the latest month")
+  expect tab.is_visible("Undo your last change")
 }
 
 test "each kind of cut is under the partner who was chosen to approve it" {
