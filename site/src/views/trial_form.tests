@@ -84,6 +84,24 @@ test "a change can't be undone from a month in which it doesn't show" {
   expect tab.is_visible("Undo your last change")
 }
 
+test "in the past, nothing on a bill alters what's saved" {
+  set_time_limit(120s)
+  tab = open_small_firm()
+  add_cut(tab, "B3", "50")
+  saved = tab.stored(:local, "books")
+  for place in 0..20 {
+    tab.type("As of", "2")
+    tab.click("Open bill B3")
+    if place == tab.count(css("dialog :is(button, input, select, [tabindex])")) { return }
+    for _ in 0..place { tab.press("tab") }
+    tab.press("enter")
+    expect tab.stored(:local, "books") == saved
+    tab.press("escape")
+  }
+
+  panic("the bill has more controls than were tried")
+}
+
 test "each kind of cut is under the partner who was chosen to approve it" {
   set_time_limit(120s)
   tab = open_small_firm()
