@@ -30,7 +30,7 @@ pub view BillDialog(bill: Bill, on.close) {
         <h2>"{bill.matter().client}: {bill.matter().title}"</h2>
         <p>"Bill {bill.terms.number} in full, issued {short_date(bill.terms.issued)}"</p>
       </hgroup>
-      if @added_count > 0 {
+      if @added_count > 0 and calendar.is_at_end {
         <button
           class="end"
           aria-label="Undo your last change"
