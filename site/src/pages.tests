@@ -14,6 +14,11 @@ pub fn open_sheet(text: Str) -> BrowserTab {
   tab
 }
 
+pub fn choose_file(tab: BrowserTab, text: Str) {
+  tab.add_file("mine.csv", "text/csv", text.bytes)
+  tab.type(css("input[type=file]"), "mine.csv")
+}
+
 // Recorded value, gains, losses, what's outstanding, and cash.
 pub fn reconciliation(tab: BrowserTab) -> Text { tab.texts(css(".reconciliation .sum")).join(" ") }
 

@@ -1,5 +1,5 @@
-import test_tabs { BrowserTab, css, open_tab }
-import ../pages { chips, choose_bar, open_small_firm, reconciliation }
+import test_tabs { css, open_tab }
+import ../pages { chips, choose_bar, choose_file, open_small_firm, reconciliation }
 import ../small_firm { small_firm }
 
 with test_tabs
@@ -8,11 +8,6 @@ const one_entry = """
   record,date,entry,client,matter,partner,person,seniority,task,hours,standard_rate
   time,2031-07-01,X1,Zed,Will,Pat,Ann,Trainee,Advice,1.5,100
   """
-
-fn choose_file(tab: BrowserTab, text: Str) {
-  tab.add_file("mine.csv", "text/csv", text.bytes)
-  tab.type(css("input[type=file]"), "mine.csv")
-}
 
 test "opening a sheet clears the filters, and the sheet outlasts a reload" {
   tab = open_small_firm()
