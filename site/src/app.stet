@@ -16,8 +16,10 @@ import ./views/reconciliation { Reconciliation }
 import ./views/toolbar { Toolbar }
 import ./views/waterfall { Waterfall }
 
-// No handler undoes all of a reader's changes without asking.
-claim before library.undo_all() { dialog.confirm returned true }
+// No handler discards all of a reader's changes without asking, by itself or with their books.
+claim before library.save(request, seen) {
+  request is :add(_) | :undo_last(_) or seen.trials.is_empty() or dialog.confirm returned true
+}
 
 view Page() {
   <Masthead/>

@@ -1,9 +1,9 @@
 // Helpers for the page tests, which compare the page with the table in small_firm.tests.
 import json
 import test_tabs { BrowserTab, css, open_blank_tab }
+import ./rules/saved { Saved, Sheet }
 import ./rules/steps { Step }
 import ./small_firm { small_firm }
-import ./state/library { Saved, Sheet }
 
 pub fn open_small_firm() -> BrowserTab { open_sheet(small_firm) }
 

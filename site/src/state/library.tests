@@ -1,6 +1,7 @@
 import json
 import test_tabs { BrowserTab, css, open_tab }
 import ../pages { add_cut, choose_file, open_small_firm }
+import ../rules/saved { Sheet }
 import ../small_firm { small_firm }
 
 with test_tabs

@@ -19,8 +19,8 @@ pub view BillDialog(bill: Bill, on.close) {
 
   fn add() {
     if @outcome is :ready(event, _) {
-      library.add(Trial { bill: bill.terms.number, event })
-      @answers.amount = ""
+      trial = Trial { bill: bill.terms.number, event }
+      if library.save(:add(trial), library.current) { @answers.amount = "" }
     }
   }
 
@@ -34,7 +34,7 @@ pub view BillDialog(bill: Bill, on.close) {
         <button
           class="end"
           aria-label="Undo your last change"
-          on.click={library.undo_last(bill.terms.number)}
+          on.click={_ = library.save(:undo_last(bill.terms.number), library.current)}
         >
           <Icon name={icons.undo_2}/>"Undo"
         </button>

@@ -4,9 +4,10 @@ import icons { Icon }
 import uploads { FileButton }
 import widgets/dialog
 import widgets/toasts
+import ../rules/saved { Sheet }
 import ../sheet/reading { read_books }
 import ../sheet/writing { write_books }
-import ../state/library { Sheet }
+import ../state/library
 
 pub view Masthead() {
   <header class="masthead">
@@ -56,12 +57,13 @@ fn refuse(name: Str, reason: Str) {
 }
 
 fn switch_to(sheet: Sheet?) {
-  if not library.added.is_empty() {
+  seen = library.current
+  if not seen.trials.is_empty() {
     detail = "They belong to the books that are open now. To keep them, download those first."
     is_sure =
       await dialog.confirm("Discard your changes?", detail, accept: "Discard", is_destructive: true)
     if not is_sure { return }
   }
 
-  library.open(sheet)
+  _ = library.save(:open(sheet), seen)
 }

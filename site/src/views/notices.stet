@@ -26,7 +26,8 @@ pub view Notices() {
 }
 
 fn undo_all() {
+  seen = library.current
   if await dialog.confirm("Undo all of your changes?", accept: "Undo them", is_destructive: true) {
-    library.undo_all()
+    _ = library.save(:undo_all, seen)
   }
 }

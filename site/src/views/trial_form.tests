@@ -1,7 +1,7 @@
 import json
 import test_tabs { css, open_tab }
 import ../pages { add_cut, open_small_firm, reconciliation, table_rows }
-import ../state/library { Saved }
+import ../rules/saved { Saved }
 
 with test_tabs
 

@@ -1,0 +1,49 @@
+// What's kept in the browser, and the ways that a reader can alter it. Every tab shares it.
+import json { Json }
+import ./trials { Trial }
+
+pub data Sheet is Json { name: Text, text: Text }
+pub data Saved is Json { sheet: Sheet? = none, trials: List<Trial> = [] }
+
+// To open none is to go back to the sample.
+pub type Request = add(Trial) | undo_last(bill: Text) | undo_all | open(Sheet?)
+
+pub data Outdated {}
+
+spec fn Saved.copies_of(self, trial: Trial) -> Int { @trials.count(it => it == trial) }
+
+spec fn is_granted(was: Saved, now: Saved, request: Request) -> Bool {
+  now.sheet == (if request is :open(sheet) { sheet } else { was.sheet }) and match request {
+    :add(trial) => now.trials == was.trials + [trial]
+    :undo_last(bill) => if was.trials.find_last_where(trial => trial.bill == bill) is some(at) {
+      now.trials == was.trials[..at] + was.trials[at + 1..]
+    } else {
+      now.trials == was.trials
+    }
+    :undo_all | :open(_) => now.trials.is_empty()
+  }
+}
+
+// `seen` is what the reader had in front of them when they asked. Another tab may have saved since.
+pub fn Saved.grant(edit self, request: Request, seen: Saved) fails Outdated {
+  claim if old self == seen { succeeds }
+  claim if fails { self == old self } else { is_granted(old self, self, request) }
+
+  // Nobody loses a sheet or a change that the reader hadn't seen.
+  claim @sheet == old @sheet or old @sheet == seen.sheet
+  claim every trial: Trial {
+    (old self).copies_of(trial) - @copies_of(trial) <= seen.copies_of(trial)
+  }
+
+  // A change only goes on the books that it was made for.
+  claim if succeeds and request is :add(_) { @sheet == seen.sheet }
+
+  match request {
+    :add(trial) => @trials.push(trial)
+    :undo_last(bill) => if @trials.find_last_where(trial => trial.bill == bill) is some(at) {
+      _ = @trials.remove(at)
+    }
+    :undo_all => @trials.clear()
+    :open(sheet) => self = Saved { sheet }
+  }
+}
