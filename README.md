@@ -37,6 +37,8 @@ It's written in Stet, whose pages are experimental. It has only been tried in Ch
 - A loss is given as a percentage of billed work, so slow billing doesn't flatter anyone.
 - A change that you add is dated at the end of the books' last month. Its approver can be anyone who
   leads a matter, records time as a partner, or has approved something in the books.
+- Tabs share one set of books. If another tab alters them while a question is open, or unnoticed,
+  what you asked for isn't done, and the page says so.
 
 ## The rules, and how they're checked
 
@@ -61,9 +63,10 @@ returns.
 | The waterfall has every step, at its own amount, and its bars join up from the first to the last. | steps |
 | A chart's bar or a month's stack measures just its own work, and together they leave none out. | breakdowns, focus, months |
 | A row of the ledger or of a bill's table has its own work's amounts. With no step or approver chosen, the ledger leaves out no bill or entry that the filter picks. | ledger, statement |
+| Adding a change, undoing, or opening other books does just that, or else nothing. It never loses a change or a sheet that you hadn't seen, or puts a change on other books. | saved |
 
-It's also proved, in app.stet, that the page only undoes all of your changes after a dialog has
-been answered yes. That relies on Stet's experimental model of pages.
+It's also proved, in app.stet, that the page only discards all of your changes, alone or with their
+books, after a dialog has been answered yes. That relies on Stet's experimental model of pages.
 
 The proofs begin with books that have been read, and end with the values that a view is given. These
 are **only tested**, mostly against six entries that are worked out by hand in
@@ -76,8 +79,8 @@ site/src/small_firm.tests:
   including the sizes of bars, and how money is written;
 - the percentages, the leads, adding a bar's parts into its label, the order of bars and rows, a
   bill's history, and each entry's share in a preview;
-- saving, undoing one change, asking before changes are discarded with their books, and two tabs
-  that are open at once.
+- keeping things in the browser, and that each button passes on the books as you saw them when you
+  pressed it, with two tabs open at once.
 
 Two things are **checked at run time**, and stop the code instead of giving a wrong figure: that no
 sum overflows, and that a bill's events still fit each time that they're replayed.

@@ -38,6 +38,7 @@ pub fn Saved.grant(edit self, request: Request, seen: Saved) fails Outdated {
   // A change only goes on the books that it was made for.
   claim if succeeds and request is :add(_) { @sheet == seen.sheet }
 
+  if self != seen { fail Outdated {} }
   match request {
     :add(trial) => @trials.push(trial)
     :undo_last(bill) => if @trials.find_last_where(trial => trial.bill == bill) is some(at) {

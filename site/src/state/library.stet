@@ -1,5 +1,6 @@
 // The books that are open, which are the sample unless a sheet has been saved in this browser.
 import storage
+import widgets/toasts
 import ../rules/books { Books }
 import ../rules/saved { Request, Saved }
 import ../rules/trials { amend }
@@ -21,7 +22,12 @@ pub live is_unreadable = @slot.is_unreadable or (@sheet is not none and @sheet_b
 
 // Returns false if nothing was done.
 pub fn save(request: Request, seen: Saved) -> Bool {
-  @slot.change(it => it.grant(request, seen)) catch _ { return false }
+  @slot.change(it => it.grant(request, seen)) catch _ {
+    @slot.read_again()
+    toasts.show("Another tab has changed the books, so that wasn't done.", kind: :warning)
+    return false
+  }
+
   true
 }
 

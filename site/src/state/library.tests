@@ -49,4 +49,7 @@ test "undo doesn't take back a change that this tab has never shown" {
   save_unheard(tab, theirs)
   tab.click("Undo your last change")
   expect stored(tab) == theirs
+  expect tab.is_visible("Another tab has changed the books, so that wasn't done.")
+  tab.click("Undo your last change")
+  expect stored(tab).trials.size == 1
 }
