@@ -1,6 +1,6 @@
 import json
-import test_tabs { BrowserTab, css, open_tab }
-import ../pages { add_cut, choose_file, open_small_firm }
+import test_tabs { BrowserTab, css, open_blank_tab, open_tab }
+import ../pages { add_cut, choose_file, open_small_firm, reconciliation }
 import ../rules/saved { Sheet }
 import ../small_firm { small_firm }
 
@@ -52,4 +52,30 @@ test "undo doesn't take back a change that this tab has never shown" {
   expect tab.is_visible("Another tab has changed the books, so that wasn't done.")
   tab.click("Undo your last change")
   expect stored(tab).trials.size == 1
+}
+
+const sample = "$4,268,222.50 $75,297.50 $828,039.86 $895,645.91 $2,619,834.23"
+
+// Books that began as the sample's download have the sample's bill numbers.
+const own_payment = `{"bill":"B-086","event":{"date":"2026-12-31","action":"payment","cents":100}}`
+
+fn open_stored(text: Str) -> BrowserTab {
+  tab = open_blank_tab()
+  tab.store(:local, "books", text)
+  tab.visit("/")
+  tab
+}
+
+fn with_sheet(text: Str, trials: Str) -> Text {
+  "\{\"sheet\":{json.encode(Sheet { name: "a.csv", text })},\"trials\":[{trials}]}"
+}
+
+test "changes to a sheet that can't be read aren't counted in the sample, and can be discarded" {
+  set_time_limit(120s)
+  tab = open_stored(with_sheet(small_firm.replace("B2,T3", "B9,T3"), own_payment))
+  expect reconciliation(tab) == sample
+  expect tab.is_visible("a.csv: Row 4: there's no such bill.")
+  tab.click("Back to the sample")
+  tab.click("Discard")
+  expect stored(tab) == Saved {} and tab.count(css(".alert")) == 0
 }
