@@ -79,3 +79,28 @@ test "changes to a sheet that can't be read aren't counted in the sample, and ca
   tab.click("Discard")
   expect stored(tab) == Saved {} and tab.count(css(".alert")) == 0
 }
+
+test "whatever is wrong with what's saved, it and the sample leave no mark on each other" {
+  set_time_limit(120s)
+  damaged = each(
+    "not JSON",
+    with_sheet(small_firm, own_payment.replace("100", "0")),
+    with_sheet("nonsense", ""),
+    with_sheet("nonsense", own_payment),
+  )
+
+  tab = open_stored(damaged)
+  expect reconciliation(tab) == sample and tab.count(css("#changes")) == 0
+  tab.click("Open bill B-086")
+  if tab.count(css("dialog form")) > 0 {
+    tab.type("Amount", "5")
+    tab.click("Add to the bill")
+  }
+
+  expect tab.stored(:local, "books") == damaged
+  tab.click("Close")
+  tab.click("Back to the sample")
+  if tab.count(css("dialog")) > 0 { tab.click("Discard") }
+  add_cut(tab, "B-086", "5")
+  expect stored(tab).sheet is none and stored(tab).trials.size == 1
+}
