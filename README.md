@@ -39,6 +39,8 @@ It's written in Stet, whose pages are experimental. It has only been tried in Ch
   leads a matter, records time as a partner, or has approved something in the books.
 - Tabs share one set of books. If another tab alters them while a question is open, or unnoticed,
   what you asked for isn't done, and the page says so.
+- If a saved sheet can't be read, the page says why, and shows the sample without your changes.
+  They stay saved, and none can be added, until you open other books or go back to the sample.
 
 ## The rules, and how they're checked
 

@@ -2,23 +2,29 @@
 import storage
 import widgets/toasts
 import ../rules/books { Books }
-import ../rules/saved { Request, Saved }
-import ../rules/trials { amend }
+import ../rules/saved { Request, Saved, Sheet }
+import ../rules/trials { Trial, amend }
 import ../sample/year { sample_books }
 import ../sheet/reading { read_books }
+
+// A sheet is checked before it's saved, but a later version of the page may be stricter.
+type Source = sample | own(Books) | unreadable(reason: Text)
 
 live slot = storage.slot("books", Saved {})
 pub live current = @slot.value
 pub live sheet = @current.sheet
-live sheet_books = if @sheet is some(sheet) { readable_books(sheet.text) } else { none }
-live original = @sheet_books else sample_books()
+live source = source_for(@sheet)
+live original = if @source is :own(books) { books } else { sample_books() }
 live amended = amend(@original, @added)
 
-pub live added = @current.trials
+pub live sheet_name = if @source is :own(_) { @sheet?.name } else { none }
+pub live sheet_problem: Text? = if @source is :unreadable(reason) { reason } else { none }
+pub live is_unreadable = @slot.is_unreadable or @sheet_problem is not none
+
+// The sample only stands in for a sheet that can't be read, so it doesn't take the changes.
+pub live added: List<Trial> = if @sheet_problem is none { @current.trials } else { [] }
 pub live books = @amended.books
 pub live misfits = @amended.misfits
-pub live sheet_name = if @sheet_books is none { none } else { @sheet?.name }
-pub live is_unreadable = @slot.is_unreadable or (@sheet is not none and @sheet_books is none)
 
 // Returns false if nothing was done.
 pub fn save(request: Request, seen: Saved) -> Bool {
@@ -31,7 +37,7 @@ pub fn save(request: Request, seen: Saved) -> Bool {
   true
 }
 
-// A sheet is checked before it's saved, so this is only none if the storage was changed by hand.
-fn readable_books(text: Str) -> Books? {
-  read_books(text) catch _ { return none }
+fn source_for(chosen: Sheet?) -> Source {
+  file = chosen else return :sample
+  :own(read_books(file.text) catch problem { return :unreadable("{file.name}: {problem.message}") })
 }

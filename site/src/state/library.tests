@@ -1,7 +1,6 @@
 import json
 import test_tabs { BrowserTab, css, open_blank_tab, open_tab }
 import ../pages { add_cut, choose_file, open_small_firm, reconciliation }
-import ../rules/saved { Sheet }
 import ../small_firm { small_firm }
 
 with test_tabs
@@ -78,6 +77,8 @@ test "changes to a sheet that can't be read aren't counted in the sample, and ca
   tab.click("Back to the sample")
   tab.click("Discard")
   expect stored(tab) == Saved {} and tab.count(css(".alert")) == 0
+  add_cut(tab, "B-086", "5")
+  expect stored(tab).trials.size == 1
 }
 
 test "whatever is wrong with what's saved, it and the sample leave no mark on each other" {
@@ -97,10 +98,7 @@ test "whatever is wrong with what's saved, it and the sample leave no mark on ea
     tab.click("Add to the bill")
   }
 
-  expect tab.stored(:local, "books") == damaged
-  tab.click("Close")
-  tab.click("Back to the sample")
-  if tab.count(css("dialog")) > 0 { tab.click("Discard") }
-  add_cut(tab, "B-086", "5")
-  expect stored(tab).sheet is none and stored(tab).trials.size == 1
+  // If it isn't even a Saved, the storage library moves it aside before the next save.
+  key = if json.try_decode<Saved>(damaged) is none { "books.unread" } else { "books" }
+  expect tab.stored(:local, key) == damaged
 }

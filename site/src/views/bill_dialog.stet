@@ -54,7 +54,9 @@ pub view BillDialog(bill: Bill, on.close) {
       </ol>
       <BillLines lines={@lines} shares={@shares}/>
     </div>
-    if not calendar.is_at_end {
+    if library.sheet_problem is not none {
+      <p class="muted">"To try a change, first open other books, or go back to the sample."</p>
+    } else if not calendar.is_at_end {
       <p class="muted">
         "You're looking at the past, which can't be changed. "
         <button class="link" on.click={calendar.go_to_end()}>"Go to the latest month"</button>

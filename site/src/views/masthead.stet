@@ -16,7 +16,7 @@ pub view Masthead() {
       <p>{library.sheet_name else "Harlow & Finch, a made-up law firm"}</p>
     </hgroup>
     <div class="row">
-      if library.sheet_name is not none {
+      if library.sheet is not none {
         <button class="small" on.click={await switch_to(none)}>"Back to the sample"</button>
       }
       <button
@@ -59,7 +59,12 @@ fn refuse(name: Str, reason: Str) {
 fn switch_to(sheet: Sheet?) {
   seen = library.current
   if not seen.trials.is_empty() {
-    detail = "They belong to the books that are open now. To keep them, download those first."
+    detail = if library.sheet_problem is none {
+      "They belong to the books that are open now. To keep them, download those first."
+    } else {
+      "They belong to the saved sheet that couldn't be read."
+    }
+
     is_sure =
       await dialog.confirm("Discard your changes?", detail, accept: "Discard", is_destructive: true)
     if not is_sure { return }

@@ -6,7 +6,8 @@ import ../state/library
 pub view Notices() {
   if library.is_unreadable {
     <p class="alert warning">
-      "The books saved in this browser couldn't be read, so this is the sample."
+      <span>"The books saved in this browser couldn't be read, so this is the sample."</span>
+      if library.sheet_problem is some(problem) { " " <span>{problem}</span> }
     </p>
   }
   if not library.added.is_empty() {
