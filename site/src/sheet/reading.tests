@@ -45,6 +45,12 @@ test "a sheet may use any usual separator, and begin with a blank line" {
   expect read_books(sheet) == read_books(small_firm)
 }
 
+test "between semicolons, a fee of 1.200 isn't taken for a dollar and twenty cents" {
+  sheet = small_firm.replace(",", ";").replace(";650;", ";1.200;")
+  expect problem_with(sheet)
+    == "Row 10: amount could be read in two ways, so write it as 1200.50 is written."
+}
+
 test "a column that isn't known is ignored" {
   expect read_books(small_firm.replace("\n", ",other\n") + ",other") == read_books(small_firm)
 }
