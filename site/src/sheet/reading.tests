@@ -51,6 +51,36 @@ test "between semicolons, a fee of 1.200 isn't taken for a dollar and twenty cen
     == "Row 10: amount could be read in two ways, so write it as 1200.50 is written."
 }
 
+type Marks = point | comma
+type Places = Int where 0 <= it <= 3
+type Power = Int where 0 <= it <= 6
+
+// As a spreadsheet shows an amount, in a country that has this mark before the cents.
+fn formatted(cents: Int, marks: Marks, is_grouped: Bool, places: Places) -> Text {
+  (decimal_mark, group_mark) = if marks == :point { (".", ",") } else { (",", ".") }
+  whole = (cents / 100).with_commas().replace(",", if is_grouped { group_mark } else { "" })
+  fraction = "{(cents % 100).zero_pad(2)}0".first_bytes(places)
+  if places == 0 { whole } else { "{whole}{decimal_mark}{fraction}" }
+}
+
+test "however a country writes an amount, it's read as that amount or refused" (
+  digits: u16,
+  power: Power,
+  places: Places,
+) {
+  cents = Int(digits) * Int(10).pow(max(power, 2 - places))
+  (marks, is_grouped) = (each(Marks.point, Marks.comma), each(false, true))
+  separator = if marks == :point { each(",", ";", "\t") } else { ";" }
+  fee = "\"{formatted(cents, marks, is_grouped, places)}\""
+  books = read_books(small_firm.replace(",", separator).replace("650", fee)) catch _ {
+    // An amount with a decimal point is only in doubt between semicolons, and never with its cents.
+    expect marks == :comma or (separator == ";" and places != 2)
+    return
+  }
+
+  expect books.bills[2].terms.basis == :fixed_fee(cents)
+}
+
 test "a column that isn't known is ignored" {
   expect read_books(small_firm.replace("\n", ",other\n") + ",other") == read_books(small_firm)
 }
