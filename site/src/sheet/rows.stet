@@ -35,14 +35,15 @@ pub table Record | label: Str {
 pub data Problem { message: Text }
 
 // `number` is the one that a spreadsheet shows beside the row. There's a cell for each Column.
-pub type Row { number: Int, cells: List<Text> }
+pub type Row { number: Int, cells: List<Text>, separator: csv.Separator }
 
 pub fn read_rows(text: Str) -> List<Row> fails Problem {
   parse(text) catch csv.ParseError(e) { fail Problem { message: "It isn't valid CSV ({e})." } }
 }
 
 fn parse(text: Str) -> List<Row> {
-  var reader = csv.named_reader(text, separator_in(text)), rows = List<Row>()
+  separator = separator_in(text)
+  var reader = csv.named_reader(text, separator), rows = List<Row>()
   reader.rename_columns(name => name.trim().lower_ascii())
   if not reader.names.has("record") {
     fail Problem { message: "Its first row has no column named record." }
@@ -51,7 +52,7 @@ fn parse(text: Str) -> List<Row> {
   while reader.next() {
     cells = Column.all.map(column => plain_text(reader.get(column.name) else ""))
     if cells.any(cell => not cell.is_empty()) {
-      rows.push(Row { number: reader.row_number, cells })
+      rows.push(Row { number: reader.row_number, cells, separator })
     }
   }
 
@@ -81,8 +82,20 @@ pub fn Row.text(self, column: Column) -> Text fails Problem {
 }
 
 pub fn Row.hundredths(self, column: Column) -> Cents fails Problem {
-  read_hundredths(@text(column))
+  cents = read_hundredths(@text(column))
     else fail @problem("{column.name} should be a number such as 12.50")
+  if @separator == ';' and has_two_readings(@cell(column)) {
+    fail @problem("{column.name} could be read in two ways, so write it as 1200.50 is written")
+  }
+
+  cents
+}
+
+// Most countries that save with semicolons swap the point and the comma, but some don't. So there's
+// no telling whether 1.200 or 1,200 is in thousands.
+fn has_two_readings(number: Str) -> Bool {
+  (whole, rest) = number.replace("$", "").replace(",", ".").cut('.')
+  rest?.size == 3 and whole.to_int() is some(1..=999)
 }
 
 pub fn Row.date(self) -> Date fails Problem {
