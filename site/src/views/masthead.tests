@@ -28,6 +28,14 @@ test "a sheet with a mistake leaves the books as they were" {
   expect tab.is_visible("small.csv")
 }
 
+test "a misspelled column doesn't make the discounts vanish without a word" {
+  tab = open_small_firm()
+  expect tab.count(css("#unused")) == 0
+  choose_file(tab, small_firm.replace("agreed_rate", "agreed rate"))
+  tab.reload()
+  expect tab.texts(css("#unused li")) == ["agreed rate, in row 2 and 2 more"]
+}
+
 test "changes are in the download, and aren't discarded without asking" {
   tab = open_small_firm()
   tab.click("Open bill B3")
