@@ -92,8 +92,8 @@ sum overflows, and that a bill's events still fit each time that they're replaye
 A sheet has one row for each record, in any order, except that a bill's events on the same day
 happen in the sheet's order. Dates are written as 2026-03-31, and numbers with a decimal point.
 Between semicolons, 1.200 and 1,200 could each mean two things, so they count as mistakes. A sheet
-with a mistake is refused, and the page says what's wrong. Any row but a bill's may have a `note`. Other columns are ignored, so take
-care over the spelling of `agreed_rate` and `approver`.
+with a mistake is refused, and the page says what's wrong. Any row but a bill's may have a `note`. 
+Any other cell is left out of the books, and the page lists those that have something in them.
 
 | `record` | Needs | May have |
 |-|-|-|

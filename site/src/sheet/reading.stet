@@ -8,6 +8,7 @@ import ./rows { Column, Problem, Row, read_rows }
 pub fn read_books(text: Str) -> Books fails Problem {
   var times = List<Row>(), bills = List<Row>(), events = List<(Row, Event)>()
   for row in read_rows(text) {
+    if row.is_blank() { continue }
     match row.record() {
       :time => times.push(row)
       :bill => bills.push(row)

@@ -34,8 +34,14 @@ pub table Record | label: Str {
 
 pub data Problem { message: Text }
 
-// `number` is the one that a spreadsheet shows beside the row. There's a cell for each Column.
-pub type Row { number: Int, cells: List<Text>, separator: csv.Separator }
+// `number` is the one that a spreadsheet shows beside the row. There's a cell for each Column, and
+// `other_headings` are those of any other columns in which the row has something.
+pub type Row {
+  pub readonly number: Int,
+  cells: List<Text>,
+  pub readonly other_headings: List<Text>,
+  separator: csv.Separator,
+}
 
 pub fn read_rows(text: Str) -> List<Row> fails Problem {
   parse(text) catch csv.ParseError(e) { fail Problem { message: "It isn't valid CSV ({e})." } }
@@ -51,12 +57,22 @@ fn parse(text: Str) -> List<Row> {
 
   while reader.next() {
     cells = Column.all.map(column => plain_text(reader.get(column.name) else ""))
-    if cells.any(cell => not cell.is_empty()) {
-      rows.push(Row { number: reader.row_number, cells, separator })
-    }
+    other_headings = other_headings_in(reader)
+    rows.push(Row { number: reader.row_number, cells, other_headings, separator })
   }
 
   rows
+}
+
+fn other_headings_in(reader: csv.Reader) -> List<Text> {
+  var found = List<Text>()
+  for i, name in reader.names {
+    if Column.from_name(name) is none and not plain_text(reader.row[i]).is_empty() {
+      found.push(if name.is_empty() { "column {i + 1}" } else { name })
+    }
+  }
+
+  found
 }
 
 // Only the header is asked, since a note's own lines can look like rows with another separator.
@@ -73,6 +89,8 @@ pub fn Row.problem(self, message: Str) -> Problem {
 }
 
 pub fn Row.cell(self, column: Column) -> Str { @cells[Int(column)] }
+
+pub fn Row.is_blank(self) -> Bool { @cells.all(cell => cell.is_empty()) }
 
 pub fn Row.has(self, column: Column) -> Bool { not @cell(column).is_empty() }
 

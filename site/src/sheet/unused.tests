@@ -34,6 +34,12 @@ test "a misspelled heading is refused, or is pointed out with each row that it a
   expect unused_cells(sheet) == [Unused { heading: "oops", rows: rows[1..] }]
 }
 
+test "a cell with no heading is pointed out, even in a row that has nothing else" {
+  sheet = agreed_by_others.replace("\n", ",\n") + ",\n,,,,,,,,,,,,,,,,Total"
+  expect read_books(sheet) == read_books(agreed_by_others)
+  expect unused_cells(sheet) == [Unused { heading: "column 17", rows: [16] }]
+}
+
 test "all of a download is used" (firm: Firm) {
   expect unused_cells(write_books(firm.books())).is_empty()
 }

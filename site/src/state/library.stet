@@ -6,18 +6,20 @@ import ../rules/saved { Request, Saved, Sheet }
 import ../rules/trials { Trial, amend }
 import ../sample/year { sample_books }
 import ../sheet/reading { read_books }
+import ../sheet/unused { Unused, unused_cells }
 
 // A sheet is checked before it's saved, but a later version of the page may be stricter.
-type Source = sample | own(Books) | unreadable(reason: Text)
+type Source = sample | own(books: Books, unused: List<Unused>) | unreadable(reason: Text)
 
 live slot = storage.slot("books", Saved {})
 pub live current = @slot.value
 pub live sheet = @current.sheet
 live source = source_for(@sheet)
-live original = if @source is :own(books) { books } else { sample_books() }
+live original = if @source is :own(books, _) { books } else { sample_books() }
 live amended = amend(@original, @added)
 
-pub live sheet_name = if @source is :own(_) { @sheet?.name } else { none }
+pub live sheet_name = if @source is :own(_, _) { @sheet?.name } else { none }
+pub live unused: List<Unused> = if @source is :own(_, cells) { cells } else { [] }
 pub live sheet_problem: Text? = if @source is :unreadable(reason) { reason } else { none }
 pub live is_unreadable = @slot.is_unreadable or @sheet_problem is not none
 
@@ -39,5 +41,7 @@ pub fn save(request: Request, seen: Saved) -> Bool {
 
 fn source_for(chosen: Sheet?) -> Source {
   file = chosen else return :sample
-  :own(read_books(file.text) catch problem { return :unreadable("{file.name}: {problem.message}") })
+  (Source.own(read_books(file.text), unused_cells(file.text))) catch problem {
+    :unreadable("{file.name}: {problem.message}")
+  }
 }

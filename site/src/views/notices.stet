@@ -10,6 +10,23 @@ pub view Notices() {
       if library.sheet_problem is some(problem) { " " <span>{problem}</span> }
     </p>
   }
+  if not library.unused.is_empty() {
+    <div class="alert warning" id="unused">
+      <div>
+        <p>
+          "These cells of the sheet aren't in the figures or the download. If they should be, check the heading's spelling and the kind of row."
+        </p>
+        <ul>
+          for cells in library.unused {
+            <li>
+              "{cells.heading}, in row {cells.rows[0]}"
+              if cells.rows.size > 1 { " and {(cells.rows.size - 1).with_commas()} more" }
+            </li>
+          }
+        </ul>
+      </div>
+    </div>
+  }
   if not library.added.is_empty() {
     <div class="alert row" id="changes">
       <span>
