@@ -1,3 +1,4 @@
+import time { Date }
 import ../any_firm { Firm }
 import ../sample/year { sample_books }
 import ../small_firm { agreed_by_others, small_firm }
@@ -23,6 +24,23 @@ test "the download says who agreed each bill's terms" {
 
 test "any books come back from the download as they were" (firm: Firm) {
   expect read_books(write_books(firm.books())) == firm.books()
+}
+
+// What the csv library's guide says that Excel does to a cell that has no ' mark: it saves a date
+// in the computer's own format, and a number as it's shown, in 11 characters with no leading zeros.
+fn as_excel_saves(cell: Str) -> Text {
+  if Date.parse(cell) is some(date) { return "{date.month}/{date.day}/{date.year}" }
+  if cell.to_int() is some(number) { return "{number}" }
+  if cell.to_float() is none { cell } else { cell.first_bytes(11) }
+}
+
+test "the download can be saved by Excel and opened again" {
+  (was, now) =
+    each(("", ""), ("T1", "007"), ("B2", "0042"), ("Ann", "01"), (",650,", ",123456789.12,"))
+  books = read_books(if was.is_empty() { small_firm } else { small_firm.replace(was, now) })
+  rows =
+    csv.rows(write_books(books), ',').map(row => row.map(cell => as_excel_saves(cell)).join(","))
+  expect read_books(rows.join("\r\n")) == books
 }
 
 const awkward: List<Text> = ["é", "1", " ", "'", "\"", "=", "-", ",", ";", "\t", "\n", "\r"]
