@@ -95,6 +95,9 @@ Between semicolons, 1.200 and 1,200 could each mean two things, so they count as
 with a mistake is refused, and the page says what's wrong. Any row but a bill's may have a `note`. 
 Any other cell is left out of the books, and the page lists those that have something in them.
 
+The download has a ' before each date and id, so that a spreadsheet won't rewrite it. The page ignores
+that mark. Keep it on any date that you add in Excel, as in `'2026-03-31`.
+
 | `record` | Needs | May have |
 |-|-|-|
 | time | date, entry, client, matter, partner, person, seniority, task, hours, standard_rate | bill, agreed_rate |

@@ -9,6 +9,9 @@ import ./rows { Column, Record }
 
 type Cells = List<(Column, Text)>
 
+// Excel saves only this many characters of a number.
+const longest_number = 11
+
 pub fn write_books(books: Books) -> Text {
   var rows = List<Cells>()
   for bill in books.bills {
@@ -19,7 +22,7 @@ pub fn write_books(books: Books) -> Text {
 
   rows.append(books.unbilled.map(entry => time_row(entry, "")))
 
-  var out = csv.Writer.for_people(',')
+  var out = csv.Writer.for_people(',', Column.all.map(column => format_of(column, rows)))
   out.write_row(Column.all.map(column => Text(column.name)))
   for row in rows {
     out.write_row(Column.all.map(column => row.first_where(cell => cell.0 == column)?.1 else ""))
@@ -27,6 +30,19 @@ pub fn write_books(books: Books) -> Text {
 
   // Excel needs the byte-order mark to show accents.
   "\u{feff}{out.take_text()}"
+}
+
+// A spreadsheet would rewrite dates and ids unless they're marked as text. Numbers are left so that
+// it can add them up, unless it would cut one short.
+fn format_of(column: Column, rows: [Cells]) -> csv.ColumnFormat {
+  match column {
+    :date | :bill | :entry => :codes
+    :hours | :standard_rate | :agreed_rate | :amount => {
+      is_long = rows.any(row => row.any(cell => cell.0 == column and cell.1.size > longest_number))
+      if is_long { :codes } else { :general }
+    }
+    else => :words
+  }
 }
 
 fn time_row(entry: Entry, bill: Str) -> Cells {

@@ -14,10 +14,11 @@ test "awkward text reads back, and can't run as a formula" {
 
 test "the download says who agreed each bill's terms" {
   books = read_books(agreed_by_others)
-  expect write_books(books).lines().filter(row => row.starts_with("bill,")) == [
-    "bill,2026-02-01,B1,,,,,,,,,,,,Rae,",
-    "bill,2026-03-01,B2,,,,,,,,,,,1200.00,Pat,",
-    "bill,2026-03-01,B3,,,,,,,,,,,650.00,Quinn,",
+  rows = csv.rows(write_books(books), ',').map(row => row.join(","))
+  expect rows.filter(row => row.starts_with("bill,")) == [
+    "bill,'2026-02-01,'B1,,,,,,,,,,,,Rae,",
+    "bill,'2026-03-01,'B2,,,,,,,,,,,1200.00,Pat,",
+    "bill,'2026-03-01,'B3,,,,,,,,,,,650.00,Quinn,",
   ]
   expect read_books(write_books(books)) == books
 }

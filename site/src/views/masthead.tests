@@ -47,7 +47,8 @@ test "changes are in the download, and aren't discarded without asking" {
   tab.click("Back to the sample")
   tab.click("Cancel")
   tab.click("Download CSV")
-  expect tab.downloads()[0].body.contains("general cut,2026-04-30,B3,,,,,,,,,,,12.34,Quinn")
+  sheet = tab.downloads()[0].text().replace("\"", "")
+  expect sheet.contains("general cut,'2026-04-30,'B3,,,,,,,,,,,12.34,Quinn")
   choose_file(tab, small_firm)
   tab.click("Discard")
   expect reconciliation(tab) == "$5,700.00 $150.00 $1,960.00 $2,150.00 $1,740.00"
