@@ -2,7 +2,7 @@ import test_tabs { BrowserTab, css }
 import ../pages {
   chart, chips, choose_bar, choose_step, open_sheet, open_small_firm, reconciliation, table_rows,
 }
-import ../small_firm { agreed_by_others }
+import ../small_firm { agreed_by_others, small_firm }
 
 with test_tabs
 
@@ -64,6 +64,21 @@ test "choosing an approver shows whose work they cut, and the books still reconc
   expect heat_map(tab)[0] == "Ann $100 – $300 – – $400 28.6%"
   choose_step(tab, :cash)
   expect chips(tab) == ["Step: Cash"]
+}
+
+// What a keyboard is shown on reaching this step of the waterfall.
+fn tip_at(tab: BrowserTab, step: Step) -> Text {
+  tab.attribute(css(".waterfall button.step-{step.name}"), "data-tip") else ""
+}
+
+test "a keyboard can find exactly what a partner approved at a step" {
+  tab = open_sheet(
+    small_firm.replace(",240,Quinn", ",239.99,Quinn")
+      + "\ngeneral cut,2026-04-01,B2,,,,,,,,,,,10,Pat,"
+  )
+  tab.click(switch)
+  tab.press_in("Filter by Quinn", "enter")
+  expect tip_at(tab, :general_cut).starts_with("$249.99, of which Quinn approved $239.99. ")
 }
 
 test "a cell is shaded by its size beside the largest" {
