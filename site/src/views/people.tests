@@ -81,6 +81,27 @@ test "a keyboard can find exactly what a partner approved at a step" {
   expect tip_at(tab, :general_cut).starts_with("$249.99, of which Quinn approved $239.99. ")
 }
 
+test "every figure that a pointer finds in the table is there for a keyboard that chooses its row" {
+  set_time_limit(120s)
+  tab = open_sheet(agreed_by_others)
+  if each(false, true) { tab.click(switch) }
+  for i, name in tab.texts(css("#people .name")) {
+    tab.press_in("Filter by {name}", "enter")
+    row = "#people tbody tr:nth-child({i + 1})"
+    expect tab.attribute(css("{row} b"), "data-tip") == tab.texts(css("#people hgroup b")).first()
+    for kind in LossKind.all {
+      figure = tab.attribute(css("{row} .step-{kind.name}"), "data-tip") else "missing"
+      (amounts, _) = tip_at(tab, Step.of(kind)).cut_text(". ")
+      expect amounts.ends_with(figure)
+    }
+
+    tab.click("Clear all")
+  }
+
+  // Every other tooltip is on a button, which a keyboard can reach.
+  expect tab.count(css("[data-tip]:not(button, #people td *)")) == 0
+}
+
 test "a cell is shaded by its size beside the largest" {
   tab = open_small_firm()
   tab.click(switch)
