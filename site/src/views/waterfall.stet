@@ -32,12 +32,19 @@ pub view Waterfall() {
 // The style sheet places the bar, so that it can turn the chart on its side for a phone.
 view Column(bar: Bar, peak: Int) {
   live cents = bar.step.amount(dashboard.flow)
+  live approver = if bar.step.role is :loss(_) { dashboard.focus.approver } else { none }
+  live approved = dashboard.trails.sum(trail => dashboard.focus.amount_at(bar.step, trail))
+  live exact = if @approver is some(name) {
+    "{money(@cents)}, of which {name} approved {money(@approved)}"
+  } else {
+    money(@cents)
+  }
 
   <button
     class="plain column step-{bar.step.name}"
-    aria-label="{bar.step.label}: {money(@cents)}"
+    aria-label="{bar.step.label}: {@exact}"
     aria-pressed={dashboard.focus.step == bar.step}
-    data-tip="{money(@cents)}. {bar.step.meaning()}"
+    data-tip="{@exact}. {bar.step.meaning()}"
     style.--low="{percent_of(min(bar.from, bar.to), peak)}%"
     style.--size="{percent_of(@cents, peak)}%"
     style.--level="{percent_of(bar.to, peak)}%"
@@ -47,10 +54,7 @@ view Column(bar: Bar, peak: Int) {
       <span class="remaining"></span>
       <span class="bar" class.zero={@cents == 0}></span>
       <span class="figure">{signed(bar.step, @cents)}</span>
-      if dashboard.focus.approver is not none and bar.step.role is :loss(_) {
-        approved = dashboard.trails.sum(trail => dashboard.focus.amount_at(bar.step, trail))
-        <span class="approved">{short_money(approved)}</span>
-      }
+      if @approver is not none { <span class="approved">{short_money(@approved)}</span> }
     </span>
     <span class="name">{bar.step.label}</span>
   </button>
