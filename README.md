@@ -59,12 +59,12 @@ returns.
 | What's owed on a bill is its price, less its cuts, payments and write-offs. | audit, bills |
 | A cut or a write-off is under the partner who approved it, and a discount or an overrun is under whoever agreed the bill's terms. | audit, bills |
 | An event is accepted just if its bill exists, it's in order of date, and that much is owed. It goes on that bill alone, and one that's refused changes nothing. | events, bills, books |
-| A change that you try is offered just if the bill would accept it, and its shares add up. Your changes only add events to the books. | trials |
+| A change that you try is offered just if the bill would accept it, and its shares add up. Your changes only add events to the books, each as you made it and on its own bill. | trials |
 | A filter picks the work that matches one of its choices in each chart that has any. | filters |
 | Each person's row has the losses on their own work, or those that they approved. Either way, the rows add up to all that was lost on that work, at each step. | totals, people |
 | The waterfall has every step, at its own amount, and its bars join up from the first to the last. | steps |
 | A chart's bar or a month's stack measures just its own work, and together they leave none out. | breakdowns, focus, months |
-| A row of the ledger or of a bill's table has its own work's amounts. With no step or approver chosen, the ledger leaves out no bill or entry that the filter picks. | ledger, statement |
+| A row of the ledger or of a bill's table has its own work's amounts. The ledger leaves out no bill or entry that the filter picks, unless it has none of the money for a chosen step or approver. | ledger, statement |
 | Adding a change, undoing, or opening other books does just that, or else nothing. It never loses a change or a sheet that you hadn't seen, or puts a change on other books. | saved |
 
 It's also proved, in app.stet, that the page only discards all of your changes, alone or with their
@@ -81,6 +81,7 @@ site/src/small_firm.tests:
   including the sizes of bars, and how money is written;
 - the percentages, the leads, adding a bar's parts into its label, the order of bars and rows, a
   bill's history, and each entry's share in a preview;
+- that a saved change which still fits is counted, and not set aside;
 - keeping things in the browser, and that each button passes on the books as you saw them when you
   pressed it, with two tabs open at once.
 

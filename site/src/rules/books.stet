@@ -1,4 +1,5 @@
-// All that a firm has recorded. An entry is kept on its bill, so it can't be on two of them.
+// All that a firm has recorded. Whoever makes the books sees that no entry or bill is in them
+// twice.
 import time { Date, YearMonth }
 import ./audit
 import ./bills { Bill, unbilled_trails }

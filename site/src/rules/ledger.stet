@@ -63,6 +63,12 @@ spec fn on_bill(trails: [Trail], number: Text?) -> [Trail] {
 pub fn bill_rows(books: Books, trails: [Trail], focus: Focus) -> List<BillRow> {
   claim every row in result { is_sum_of(row.sums, on_bill(trails, row.bill), focus) }
 
+  // Every bill that has any of the money in focus is listed.
+  claim every bill in books.bills {
+    on_bill(trails, bill.terms.number).sum(trail => focus.amount(trail)) == 0
+      or any row in result { row.bill == bill.terms.number }
+  }
+
   // Until something is in focus, every bill that has any of this work is listed.
   claim if focus == Focus {} {
     every bill in books.bills {
@@ -102,6 +108,9 @@ pub fn entry_rows(trails: [Trail], focus: Focus) -> List<EntryRow> {
   claim if focus == Focus {} {
     result.map(row => row.id) == trails.map(trail => trail.entry.id)
   }
+
+  // Whatever is in focus, none of that money is left out or listed twice.
+  claim result.sum(row => row.sums.in_focus) == trails.sum(trail => focus.amount(trail))
 
   rows = trails.map(trail => EntryRow {
     id: trail.entry.id,

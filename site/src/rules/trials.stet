@@ -29,6 +29,13 @@ pub fn amend(books: Books, trials: [Trial]) -> Amended {
   // Each trial is either on its bill, once, or is counted as a misfit.
   claim event_count(result.books) + result.misfits == event_count(books) + trials.size
 
+  // Nothing goes on a bill but what was tried on that bill.
+  claim every i, bill in result.books.bills {
+    every at in books.bills[i].events.size..bill.events.size {
+      trials.has(Trial { bill: bill.terms.number, event: bill.events[at] })
+    }
+  }
+
   var amended = Amended { books }
   for trial in trials {
     amended.books.record(trial.bill, trial.event) catch _ { amended.misfits += 1 }
