@@ -110,6 +110,10 @@ pub fn entry_rows(trails: [Trail], focus: Focus) -> List<EntryRow> {
   }
 
   // Whatever is in focus, none of that money is left out or listed twice.
+  claim every trail in trails {
+    focus.amount(trail) == 0 or any row in result { row.id == trail.entry.id }
+  }
+
   claim result.sum(row => row.sums.in_focus) == trails.sum(trail => focus.amount(trail))
 
   rows = trails.map(trail => EntryRow {
