@@ -10,6 +10,26 @@ It's written in Stet, whose pages are experimental. It has only been tried in Ch
     stet prove --thorough             # proves the claims
     stet test --thorough --scripts    # runs the tests, some of them in Chromium
 
+## Questions for the owner
+
+The brief doesn't settle these, and the proofs allow each of them.
+
+1. **Should a cut be able to take an entry that's been partly paid?** A payment is shared among all
+   of a bill's entries. So if a client disputes a $100 entry on a $1,000 bill and pays the other
+   $900, a $100 cut to that entry is refused, since only $10 is owed on it. Dating the cut before
+   the payment works. The alternative is to move the earlier cash to the other entries.
+2. **Can a fixed fee be billed in advance, or in parts?** A fee covers only the work on its own
+   bill, which has to be done by then. Later work on that matter stays outstanding, and is never an
+   overrun.
+3. **Is "Ann" the same person as "ann"?** Names are compared exactly, so they get a row each, and
+   two people with one name share a row. The alternatives are to ignore case, or to give people ids.
+4. **Should odd cents even out over a bill's life?** Each share is within a cent, but a cut's
+   rounding never goes against a bill's first entry, or in favor of its last. After 100 cuts of 9¢,
+   an entry that's a tenth of its bill can have borne none of its 90¢. The totals are still exact.
+5. **Must a change outlast a crash of the browser?** One that's killed can lose its last minute of
+   saves, and if two tabs save at the same instant, one change can be lost. There's room for about 5
+   MB, and the page says when a save fails. Sturdier storage would mean moving what's been saved.
+
 ## Using it
 
 - **Choose a step of the waterfall** to chart it by client, partner, task and seniority.
@@ -31,7 +51,8 @@ It's written in Stet, whose pages are experimental. It has only been tried in Ch
 - A general cut, a payment or a write-off is shared by what's still owed on each entry. No amount
   can be more than what's owed, so there are no refunds or credit balances.
 - Discounts and overruns count as approved by the partner who agreed the rates or the fee.
-- The partner chart goes by who is in charge of the matter, who needn't be the one who approved a cut.
+- The partner chart goes by who is in charge of the matter, who needn't be the one who approved a
+  cut.
 - Choosing an approver narrows the losses in the bar charts and the tables. It leaves out no work,
   so the reconciliation, the waterfall's bars, the leads and the months stay as they were.
 - A loss is given as a percentage of billed work, so slow billing doesn't flatter anyone.
@@ -65,7 +86,7 @@ returns.
 | The waterfall has every step, at its own amount, and its bars join up from the first to the last. | steps |
 | A chart's bar or a month's stack measures just its own work, and together they leave none out. | breakdowns, focus, months |
 | A row of the ledger or of a bill's table has its own work's amounts. The ledger leaves out no bill or entry that the filter picks, unless it has none of the money for a chosen step or approver. | ledger, statement |
-| Adding a change, undoing, or opening other books does just that, or else nothing. It never loses a change or a sheet that you hadn't seen, or puts a change on other books. | saved |
+| Adding a change, undoing, or opening other books does just that, unless the books have altered since you saw them. It never loses a change or a sheet that you hadn't seen, or puts a change on other books. | saved |
 
 It's also proved, in app.stet, that the page only discards all of your changes, alone or with their
 books, after a dialog has been answered yes. That relies on Stet's experimental model of pages.
@@ -74,8 +95,9 @@ The proofs begin with books that have been read, and end with the values that a 
 are **only tested**, mostly against six entries that are worked out by hand in
 site/src/small_firm.tests:
 
-- reading and writing CSV, including who agreed a bill's terms, and that no two entries or bills have
-  the same number. These are also tried on generated books, in any order, and on awkward text;
+- reading and writing CSV, including who agreed a bill's terms, that no two entries or bills have
+  the same number, and which cells aren't used. These are also tried on generated books, in any
+  order, and on awkward text. Excel is only imitated;
 - reading an amount that's typed, and which client, partner, task or month an entry is listed under;
 - that each view passes the right day, filter and approver to the rules, and draws what they return,
   including the sizes of bars, and how money is written;
@@ -93,11 +115,11 @@ sum overflows, and that a bill's events still fit each time that they're replaye
 A sheet has one row for each record, in any order, except that a bill's events on the same day
 happen in the sheet's order. Dates are written as 2026-03-31, and numbers with a decimal point.
 Between semicolons, 1.200 and 1,200 could each mean two things, so they count as mistakes. A sheet
-with a mistake is refused, and the page says what's wrong. Any row but a bill's may have a `note`. 
+with a mistake is refused, and the page says what's wrong. Any row but a bill's may have a `note`.
 Any other cell is left out of the books, and the page lists those that have something in them.
 
-The download has a ' before each date and id, so that a spreadsheet won't rewrite it. The page ignores
-that mark. Keep it on any date that you add in Excel, as in `'2026-03-31`.
+The download has a ' before each date and id, so that a spreadsheet won't rewrite it. The page
+ignores that mark. Keep it on any date that you add in Excel, as in `'2026-03-31`.
 
 | `record` | Needs | May have |
 |-|-|-|

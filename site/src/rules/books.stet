@@ -1,5 +1,4 @@
-// All that a firm has recorded. Whoever makes the books sees that no entry or bill is in them
-// twice.
+// All that a firm has recorded. Whoever makes the books sees that nothing is in them twice.
 import time { Date, YearMonth }
 import ./audit
 import ./bills { Bill, unbilled_trails }
