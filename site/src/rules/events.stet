@@ -30,12 +30,9 @@ pub fn Refusal.reason(self) -> Text {
 
 pub fn total_owed(lines: [Trail]) -> Cents { lines.sum(line => line.flow.owed) }
 
-// Whatever is no longer owed on the line was lost at this step, under this approver and no other.
-spec fn has_lost(was: Trail, now: Trail, kind: LossKind, approver: Str) -> Bool {
-  cents = was.flow.owed - now.flow.owed
-  cents >= 0
-    and now.flow.cash == was.flow.cash
-    and now.flow.gain == was.flow.gain
+// The line has lost just this much more, at this step, and under this approver and no other.
+spec fn bears(was: Trail, now: Trail, kind: LossKind, approver: Str, cents: Int) -> Bool {
+  now.flow.gain == was.flow.gain
     and every other: LossKind {
       now.flow.lost.to(other) == was.flow.lost.to(other) + if other == kind { cents } else { 0 }
     }
@@ -45,6 +42,12 @@ spec fn has_lost(was: Trail, now: Trail, kind: LossKind, approver: Str) -> Bool 
           == was.approved(other, name) + if other == kind and name == approver { cents } else { 0 }
       }
     }
+}
+
+// Whatever is no longer owed on the line was lost.
+spec fn has_lost(was: Trail, now: Trail, kind: LossKind, approver: Str) -> Bool {
+  cents = was.flow.owed - now.flow.owed
+  cents >= 0 and now.flow.cash == was.flow.cash and bears(was, now, kind, approver, cents)
 }
 
 // Whatever is no longer owed on the line has become cash, and none of it was lost.
@@ -57,12 +60,26 @@ spec fn has_collected(was: Trail, now: Trail) -> Bool {
     and now.losses == was.losses
 }
 
-// What's owed on the entry with this id has fallen by `cents`, and no other line has changed.
-spec fn is_aimed(was: [Trail], now: [Trail], id: Str, cents: Int) -> Bool {
+// The entry with this id bears the whole cut. Any more than was owed on it comes out of its cash,
+// which the other lines collect in proportion to what they owed.
+spec fn is_aimed(was: [Trail], now: [Trail], id: Str, approver: Str, cents: Int) -> Bool {
+  at = was.find_where(line => line.entry.id == id) else return false
+  whole = was.sum(line => line.flow.owed)
+  freed = max(cents - was[at].flow.owed, 0)
+  owed_elsewhere = whole - was[at].flow.owed
   now.size == was.size
-    and was.find_where(line => line.entry.id == id) is some(at)
-    and now[at].flow.owed == was[at].flow.owed - cents
-    and every i, line in was { i == at or now[i] == line }
+    and bears(was[at], now[at], :aimed_cut, approver, cents)
+    and now[at].flow.cash == was[at].flow.cash - freed
+    and now.sum(line => line.flow.cash) == was.sum(line => line.flow.cash)
+    and now.sum(line => line.flow.owed) == whole - cents
+    and every i, line in was {
+      i == at or if freed == 0 {
+        now[i] == line
+      } else {
+        has_collected(line, now[i])
+          and is_proportional(line.flow.owed - now[i].flow.owed, freed, line.flow.owed, owed_elsewhere)
+      }
+    }
 }
 
 // What's owed has fallen by `cents` in all, and on each line in proportion to what it owed.
@@ -82,29 +99,26 @@ pub spec fn is_same_work(was: [Trail], now: [Trail]) -> Bool {
 
 // The rule for one event: `now` is how the lines stand after it, if `was` is how they stood before.
 pub spec fn follows(was: [Trail], now: [Trail], event: Event) -> Bool {
-  is_same_work(was, now)
-    // A cut that's aimed at one entry stays there, and anything else is shared.
-    and match event.action {
-      :aimed_cut(id, _) => is_aimed(was, now, id, event.cents)
-      else => is_shared(was, now, event.cents)
-    }
-    // Each amount is counted at its own step, and a payment is never counted as a loss.
-    and every i, line in was {
-      match event.action {
-        :aimed_cut(_, approver) => has_lost(line, now[i], :aimed_cut, approver)
-        :general_cut(approver) => has_lost(line, now[i], :general_cut, approver)
-        :write_off(approver) => has_lost(line, now[i], :write_off, approver)
-        :payment => has_collected(line, now[i])
-      }
-    }
+  // A cut that's aimed at one entry stays there, and anything else is shared. Each amount is
+  // counted at its own step, and a payment is never counted as a loss.
+  is_same_work(was, now) and match event.action {
+    :aimed_cut(id, approver) => is_aimed(was, now, id, approver, event.cents)
+    :general_cut(approver) => is_shared(was, now, event.cents)
+      and every i, line in was { has_lost(line, now[i], :general_cut, approver) }
+    :write_off(approver) => is_shared(was, now, event.cents)
+      and every i, line in was { has_lost(line, now[i], :write_off, approver) }
+    :payment => is_shared(was, now, event.cents)
+      and every i, line in was { has_collected(line, now[i]) }
+  }
 }
 
-// An amount fits if that much is still owed: on its entry if it's aimed, and otherwise on the bill.
+// An amount fits if that much is still owed on the bill. An aimed cut also has to be within what's
+// left of its entry, whether that's been paid or not.
 pub spec fn fits(lines: [Trail], event: Event) -> Bool {
-  match event.action {
+  event.cents <= lines.sum(line => line.flow.owed) and match event.action {
     :aimed_cut(id, _) => lines.find_where(line => line.entry.id == id) is some(at)
-      and event.cents <= lines[at].flow.owed
-    else => event.cents <= lines.sum(line => line.flow.owed)
+      and event.cents <= lines[at].flow.owed + lines[at].flow.cash
+    else => true
   }
 }
 
@@ -124,10 +138,13 @@ pub fn apply(edit lines: List<Trail>, event: Event) fails Refusal {
 fn cut_one(edit lines: List<Trail>, id: Str, approver: Str, cents: Cents) fails Refusal {
   proved require every line in lines { line.bill is not none }
   spec target = (old lines).find_where(line => line.entry.id == id)
-  claim succeeds == (target is some(at) and cents <= (old lines)[at].flow.owed)
+  claim succeeds == (
+    cents <= (old lines).sum(line => line.flow.owed)
+      and target is some(at)
+      and cents <= (old lines)[at].flow.owed + (old lines)[at].flow.cash
+  )
   claim is_same_work(old lines, lines)
-  claim if fails { lines == old lines } else { is_aimed(old lines, lines, id, cents) }
-  claim every i, line in old lines { has_lost(line, lines[i], :aimed_cut, approver) }
+  claim if fails { lines == old lines } else { is_aimed(old lines, lines, id, approver, cents) }
 
   found = lines.find_where(line => line.entry.id == id) else fail Refusal.no_such_entry
   if cents > lines[found].flow.owed { fail Refusal.more_than_owed(lines[found].flow.owed) }
