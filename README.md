@@ -14,19 +14,15 @@ It's written in Stet, whose pages are experimental. It has only been tried in Ch
 
 The brief doesn't settle these, and the proofs allow each of them.
 
-1. **Should a cut be able to take an entry that's been partly paid?** A payment is shared among all
-   of a bill's entries. So if a client disputes a $100 entry on a $1,000 bill and pays the other
-   $900, a $100 cut to that entry is refused, since only $10 is owed on it. Dating the cut before
-   the payment works. The alternative is to move the earlier cash to the other entries.
-2. **Can a fixed fee be billed in advance, or in parts?** A fee covers only the work on its own
+1. **Can a fixed fee be billed in advance, or in parts?** A fee covers only the work on its own
    bill, which has to be done by then. Later work on that matter stays outstanding, and is never an
    overrun.
-3. **Is "Ann" the same person as "ann"?** Names are compared exactly, so they get a row each, and
+2. **Is "Ann" the same person as "ann"?** Names are compared exactly, so they get a row each, and
    two people with one name share a row. The alternatives are to ignore case, or to give people ids.
-4. **Should odd cents even out over a bill's life?** Each share is within a cent, but a cut's
+3. **Should odd cents even out over a bill's life?** Each share is within a cent, but a cut's
    rounding never goes against a bill's first entry, or in favor of its last. After 100 cuts of 9¢,
    an entry that's a tenth of its bill can have borne none of its 90¢. The totals are still exact.
-5. **Must a change outlast a crash of the browser?** One that's killed can lose its last minute of
+4. **Must a change outlast a crash of the browser?** One that's killed can lose its last minute of
    saves, and if two tabs save at the same instant, one change can be lost. There's room for about 5
    MB, and the page says when a save fails. Sturdier storage would mean moving what's been saved.
 
@@ -49,7 +45,11 @@ The brief doesn't settle these, and the proofs allow each of them.
 - A fixed fee covers the work on its bill, and is shared by standard value. The difference is an
   overrun or a gain, and a gain on one bill isn't netted against an overrun on another.
 - A general cut, a payment or a write-off is shared by what's still owed on each entry. No amount
-  can be more than what's owed, so there are no refunds or credit balances.
+  can be more than what's owed on the bill, so there are no refunds or credit balances.
+- An entry cut can be up to the smaller of two amounts: what's owed on the entry plus the cash on
+  it, and what's owed on the whole bill. It first takes what's owed on its entry. Any more frees
+  that much of the entry's cash, which moves to the bill's other entries, shared as a payment is.
+  The cash moves on the cut's date, so earlier months read as they did.
 - Discounts and overruns count as approved by the partner who agreed the rates or the fee.
 - The partner chart goes by who is in charge of the matter, who needn't be the one who approved a
   cut.

@@ -14,7 +14,7 @@ pub type Fee = Int where 0 <= it <= 1_000_000_000_00
 pub data Work { person: Name, seniority: Seniority, time: Hundredths, rate: Rate, agreed: Percent }
 pub type Kind = aimed_cut(place: u8) | general_cut | write_off | payment
 
-// It takes this percentage of what's owed, this many days after the event before it.
+// It takes this percentage of the most that it could, this many days after the event before it.
 pub data Move { kind: Kind, approver: Name, days: Days, percent: Percent }
 
 pub data Case { partner: Name, agreed_by: Name, fee: Fee?, work: List<Work>, moves: List<Move> }
@@ -58,8 +58,8 @@ fn bill_for(case: Case, number: Str) -> Bill {
   var date = terms.issued
   for i, move in case.moves {
     date = after(date, move.days)
-    (action, owed) = aim(move, bill, date)
-    cents = (owed * move.percent).ceil_div(100)
+    (action, most) = aim(move, bill, date)
+    cents = (most * move.percent).ceil_div(100)
     if cents > 0 {
       bill.record(Event { date, action, cents, note: "Event {i}" })
     }
@@ -74,7 +74,8 @@ fn aim(move: Move, bill: Bill, date: Date) -> (Action, Int) {
   match move.kind {
     :aimed_cut(place) => {
       line = lines[place % lines.size]
-      (:aimed_cut(line.entry.id, move.approver.name), line.flow.owed)
+      most = min(line.flow.owed + line.flow.cash, total_owed(lines))
+      (:aimed_cut(line.entry.id, move.approver.name), most)
     }
     :general_cut => (:general_cut(move.approver.name), total_owed(lines))
     :write_off => (:write_off(move.approver.name), total_owed(lines))

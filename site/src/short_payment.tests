@@ -1,7 +1,10 @@
 // A client disputes an entry and pays for the others, and a partner cuts it afterwards.
+import test_tabs
+import ./pages { open_sheet, reconciliation, table_rows }
 import ./rules/flow { Flow }
 import ./rules/helpers { day }
 import ./sheet/reading { read_books }
+import ./sheet/rows { Problem }
 
 // B1 has $100 of Ann's work, $600 of Bo's and $300 of Cy's, and then these rows.
 fn sheet(rows: [Text], fee: Str = "") -> Text {
@@ -29,4 +32,65 @@ test "a disputed entry can be cut once the client has paid for the rest" {
   after = flows([pay("900"), cut("T1", "100")])
   expect after.map(it => (it.cash, it.owed)) == [(0, 0), (600_00, 0), (300_00, 0)]
   expect after.map(it => (it.lost.aimed_cut, it.lost.total())) == [(100_00, 100_00), (0, 0), (0, 0)]
+}
+
+test "the cash moves on the cut's date, and earlier days read as they did" {
+  as_of = each("2026-02-28", "2026-03-09")
+  before = flows([pay("900"), cut("T1", "100")], as_of: as_of)
+  expect before.map(it => (it.cash, it.lost.total())) == [(90_00, 0), (540_00, 0), (270_00, 0)]
+  expect flows([pay("900"), cut("T1", "100")], as_of: "2026-03-10")[0].cash == 0
+}
+
+test "a cut takes what's owed on its entry before it frees any cash" {
+  expect flows([pay("900"), cut("T1", "10")]).map(it => it.cash) == [90_00, 540_00, 270_00]
+  expect flows([pay("900"), cut("T1", "40")]).map(it => (it.cash, it.owed))
+    == [(60_00, 0), (560_00, 40_00), (280_00, 20_00)]
+  expect flows([pay("900"), cut("T1", "40"), cut("T1", "60")])
+    == flows([pay("900"), cut("T1", "100")])
+}
+
+test "a cut can't be more than is owed on the bill" {
+  expect flows([pay("950"), cut("T1", "50.01")]) fails Problem {
+    message: "Row 7: at most $50.00 can be cut from that entry.",
+  }
+
+  expect flows([pay("950"), cut("T1", "50")]).map(it => it.cash) == [50_00, 600_00, 300_00]
+  expect flows([pay("1000"), cut("T1", "0.01")]) fails Problem {
+    message: "Row 7: at most $0.00 can be cut from that entry.",
+  }
+}
+
+test "a cut can't take what its entry has already lost" {
+  trim: Text = "general cut,2026-02-01,B1,,200,Pat,,,,,,,,"
+  expect flows([trim, pay("400"), cut("T1", "80.01")]) fails Problem {
+    message: "Row 8: at most $80.00 can be cut from that entry.",
+  }
+
+  expect flows([trim, pay("400"), cut("T1", "80")]).map(it => it.cash) == [0, 266_66, 133_34]
+}
+
+test "cash that has moved can move again, but not back to an entry that's been struck out" {
+  expect flows([pay("600"), cut("T1", "100")]).map(it => it.cash) == [0, 400_00, 200_00]
+  after = flows([pay("600"), cut("T1", "100"), cut("T3", "300")])
+  expect after.map(it => (it.cash, it.owed)) == [(0, 0), (600_00, 0), (0, 0)]
+  expect after.map(it => it.lost.total()) == [100_00, 0, 300_00]
+}
+
+test "under a fixed fee, a cut can take an entry's whole share, and the gains stay" {
+  after = flows([pay("1080"), cut("T1", "120")], fee: "1200")
+  expect after.map(it => (it.gain, it.cash)) == [(20_00, 0), (120_00, 720_00), (60_00, 360_00)]
+}
+
+test "the page has the only loss under Ann, or under Quinn, and none in February" with test_tabs {
+  tab = open_sheet(sheet([pay("900"), cut("T1", "100")]))
+  expect reconciliation(tab) == "$1,000.00 $0.00 $100.00 $0.00 $900.00"
+  expect table_rows(tab, "people") == [
+    "A Ann | – | – | $100 | – | – | $100 | 100.0%",
+    "B Bo | – | – | – | – | – | $0 | 0.0%",
+    "C Cy | – | – | – | – | – | $0 | 0.0%",
+  ]
+  tab.click("Show losses under who approved them")
+  expect table_rows(tab, "people") == ["Q Quinn | – | – | $100 | – | – | $100 | 100.0%"]
+  tab.type("As of", "1")
+  expect reconciliation(tab) == "$1,000.00 $0.00 $0.00 $100.00 $900.00"
 }

@@ -78,7 +78,7 @@ pub fn Bill.of(terms: Terms, entries: [Entry]) -> Bill? {
 
 pub fn Bill.matter(self) -> Matter { @entries[0].matter }
 
-// An event is accepted if it's no earlier than the bill or its other events, and that much is owed.
+// An event is accepted if it's no earlier than the bill or its other events, and its amount fits.
 pub spec fn Bill.accepts(self, event: Event) -> Bool {
   event.date >= @terms.issued
     and (every earlier in @events { earlier.date <= event.date })

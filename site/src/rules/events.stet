@@ -17,11 +17,17 @@ pub data Event { date: Date, action: Action, cents: Cents, note: Text = "" } whe
 pub Action is Json
 pub Event is Json
 
-pub type Refusal = more_than_owed(Cents) | no_such_entry | no_such_bill | out_of_order
+pub type Refusal =
+  | more_than_owed(Cents)
+  | more_than_can_be_cut(Cents)
+  | no_such_entry
+  | no_such_bill
+  | out_of_order
 
 pub fn Refusal.reason(self) -> Text {
   match self {
     :more_than_owed(owed) => "only {money(owed)} is still owed on it"
+    :more_than_can_be_cut(most) => "at most {money(most)} can be cut from that entry"
     :no_such_entry => "that entry isn't on this bill"
     :no_such_bill => "there's no such bill"
     :out_of_order => "it's dated too early for this bill"
@@ -29,6 +35,11 @@ pub fn Refusal.reason(self) -> Text {
 }
 
 pub fn total_owed(lines: [Trail]) -> Cents { lines.sum(line => line.flow.owed) }
+
+// There are no refunds, so any cash that a cut frees has to be owed elsewhere on the bill.
+pub fn largest_cut(line: Trail, owed_on_bill: Cents) -> Cents {
+  min(line.flow.owed + line.flow.cash, owed_on_bill)
+}
 
 // The line has lost just this much more, at this step, and under this approver and no other.
 spec fn bears(was: Trail, now: Trail, kind: LossKind, approver: Str, cents: Int) -> Bool {
@@ -73,12 +84,18 @@ spec fn is_aimed(was: [Trail], now: [Trail], id: Str, approver: Str, cents: Int)
     and now.sum(line => line.flow.cash) == was.sum(line => line.flow.cash)
     and now.sum(line => line.flow.owed) == whole - cents
     and every i, line in was {
-      i == at or if freed == 0 {
-        now[i] == line
-      } else {
-        has_collected(line, now[i])
-          and is_proportional(line.flow.owed - now[i].flow.owed, freed, line.flow.owed, owed_elsewhere)
-      }
+      i == at
+        or if freed == 0 {
+          now[i] == line
+        } else {
+          has_collected(line, now[i])
+            and is_proportional(
+              line.flow.owed - now[i].flow.owed,
+              freed,
+              line.flow.owed,
+              owed_elsewhere,
+            )
+        }
     }
 }
 
@@ -138,17 +155,23 @@ pub fn apply(edit lines: List<Trail>, event: Event) fails Refusal {
 fn cut_one(edit lines: List<Trail>, id: Str, approver: Str, cents: Cents) fails Refusal {
   proved require every line in lines { line.bill is not none }
   spec target = (old lines).find_where(line => line.entry.id == id)
-  claim succeeds == (
-    cents <= (old lines).sum(line => line.flow.owed)
+  claim succeeds
+    == (cents <= (old lines).sum(line => line.flow.owed)
       and target is some(at)
-      and cents <= (old lines)[at].flow.owed + (old lines)[at].flow.cash
-  )
+      and cents <= (old lines)[at].flow.owed + (old lines)[at].flow.cash)
   claim is_same_work(old lines, lines)
   claim if fails { lines == old lines } else { is_aimed(old lines, lines, id, approver, cents) }
 
   found = lines.find_where(line => line.entry.id == id) else fail Refusal.no_such_entry
-  if cents > lines[found].flow.owed { fail Refusal.more_than_owed(lines[found].flow.owed) }
+  most = largest_cut(lines[found], total_owed(lines))
+  if cents > most { fail Refusal.more_than_can_be_cut(most) }
+
+  freed = max(cents - lines[found].flow.owed, 0)
+  lines[found].release(freed)
   lines[found].lose(Loss { kind: :aimed_cut, approver, cents })
+
+  // If any cash was freed, nothing is left owing on this entry, so none of it comes back here.
+  if freed > 0 { pay(edit lines, freed) }
 }
 
 fn cut_all(edit lines: List<Trail>, kind: LossKind, approver: Str, cents: Cents) fails Refusal {

@@ -30,7 +30,7 @@ test "an aimed cut takes its whole amount, however large" {
 }
 
 test "an aimed cut can't spill onto other entries" {
-  expect after([(:aimed_cut("b", "Pat"), 100_01)]) fails Refusal.more_than_owed(100_00)
+  expect after([(:aimed_cut("b", "Pat"), 100_01)]) fails Refusal.more_than_can_be_cut(100_00)
   expect after([(:aimed_cut("c", "Pat"), 1)]) fails Refusal.no_such_entry
 }
 

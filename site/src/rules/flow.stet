@@ -105,6 +105,14 @@ pub fn Flow.collect(edit self, cents: Cents) {
   @cash += cents
 }
 
+// Gives up cash that was collected, so that much is owed again.
+pub fn Flow.release(edit self, cents: Cents) {
+  proved require cents <= @cash
+
+  @cash -= cents
+  @owed += cents
+}
+
 pub fn Flow.plus(self, other: Flow) -> Flow {
   Flow {
     standard: @standard + other.standard,

@@ -60,3 +60,9 @@ pub fn Trail.collect(edit self, cents: Cents) {
 
   @flow.collect(cents)
 }
+
+pub fn Trail.release(edit self, cents: Cents) {
+  proved require cents <= @flow.cash
+
+  @flow.release(cents)
+}

@@ -60,7 +60,7 @@ test "a bill's entries sort by the column that's chosen, and keep their own note
   tab = open_small_firm()
   tab.click("Open bill B2")
   tab.type("Try a change", "Entry cut")
-  tab.type("Entry to cut", "T4, Ann, $225.00")
+  tab.type("Entry to cut", "T4, Ann, $300.00")
   tab.type("Amount", "20")
   tab.click("Add to the bill")
   tab.type("Amount", "5")

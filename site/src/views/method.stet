@@ -14,6 +14,12 @@ pub view Method() {
       </p>
     </div>
     <div>
+      <h2>"Paid work can still be cut"</h2>
+      <p>
+        "An entry cut first takes what's owed on its entry. Any more frees that entry's cash, which moves to the bill's other entries on the cut's date, shared as a payment is. There are no refunds, so a cut can't be more than is owed and paid on its entry, or than is owed on the bill."
+      </p>
+    </div>
+    <div>
       <h2>"Waiting isn't losing"</h2>
       <p>
         "Unbilled work keeps its whole standard value until the day it's billed. An unpaid balance is outstanding until a partner cuts it or writes it off."

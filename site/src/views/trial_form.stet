@@ -1,5 +1,5 @@
 // The form for trying a cut or a payment on a bill.
-import ../rules/events { Action }
+import ../rules/events { Action, largest_cut, total_owed }
 import ../rules/figures { money }
 import ../rules/trails { Trail }
 import ../rules/trials { Preview, partners }
@@ -7,7 +7,7 @@ import ../state/library
 
 pub table Kind | label: Str    | hint: Str {
   general_cut  | "General cut" | "It's shared among the entries, in proportion to what's owed on each."
-  aimed_cut    | "Entry cut"   | "It stays on the one entry that you choose."
+  aimed_cut    | "Entry cut"   | "It stays on the one entry that you choose, up to the amount in the list."
   payment      | "Payment"     | "It's shared in proportion. Whatever is left stays owed, and isn't lost."
   write_off    | "Write-off"   | "It gives up on money that was billed, and is shared in proportion."
 }
@@ -26,6 +26,8 @@ pub fn Answers.action(self) -> Action {
 live approvers = partners(library.books)
 
 pub view TrialForm(edit answers: Answers, lines: [Trail], preview: Preview, on.add) {
+  live owed = total_owed(lines)
+
   <form class="trial" on.submit={on.add()}>
     <label>
       "Try a change"
@@ -39,7 +41,7 @@ pub view TrialForm(edit answers: Answers, lines: [Trail], preview: Preview, on.a
         <select value={edit @answers.entry}>
           for line in lines key line.entry.id {
             <option value={line.entry.id}>
-              "{line.entry.id}, {line.entry.person}, {money(line.flow.owed)}"
+              "{line.entry.id}, {line.entry.person}, {money(largest_cut(line, @owed))}"
             </option>
           }
         </select>

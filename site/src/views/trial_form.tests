@@ -25,13 +25,13 @@ test "a general cut is previewed, added once, kept after a reload, and undone" {
   expect reconciliation(tab) == untouched
 }
 
-test "an entry cut stays on its entry, and can't be more than is owed there" {
+test "an entry cut stays on its entry, and can't be more than is owed and paid there" {
   tab = open_small_firm()
   tab.click("Open bill B2")
   tab.type("Try a change", "Entry cut")
-  tab.type("Entry to cut", "T4, Ann, $225.00")
-  tab.type("Amount", "225.01")
-  expect tab.is_visible("That won't fit: only $225.00 is still owed on it.")
+  tab.type("Entry to cut", "T4, Ann, $300.00")
+  tab.type("Amount", "300.01")
+  expect tab.is_visible("That won't fit: at most $300.00 can be cut from that entry.")
   tab.type("Amount", "225")
   tab.click("Add to the bill")
   expect table_rows(tab, "lines") == [
