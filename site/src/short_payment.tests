@@ -1,5 +1,5 @@
 // A client disputes an entry and pays for the others, and a partner cuts it afterwards.
-import test_tabs
+import test_tabs { BrowserTab, css }
 import ./pages { open_sheet, reconciliation, table_rows }
 import ./rules/flow { Flow }
 import ./rules/helpers { day }
@@ -93,4 +93,29 @@ test "the page has the only loss under Ann, or under Quinn, and none in February
   expect table_rows(tab, "people") == ["Q Quinn | – | – | $100 | – | – | $100 | 100.0%"]
   tab.type("As of", "1")
   expect reconciliation(tab) == "$1,000.00 $0.00 $0.00 $100.00 $900.00"
+}
+
+fn try_cut(paid: Str, dollars: Str) -> BrowserTab {
+  tab = open_sheet(sheet([pay(paid)]))
+  tab.click("Open bill B1")
+  tab.type("Try a change", "Entry cut")
+  tab.type("Amount", dollars)
+  tab
+}
+
+test "the form lists the most that can be cut from each entry, and refuses more" with test_tabs {
+  tab = try_cut(paid: "600", dollars: "100.01")
+  expect tab.texts(css("dialog option")).filter(text => text.starts_with("T"))
+    == ["T1, Ann, $100.00", "T2, Bo, $400.00", "T3, Cy, $300.00"]
+  expect tab.is_visible("That won't fit: at most $100.00 can be cut from that entry.")
+  expect tab.is_disabled("Add to the bill")
+}
+
+test "a preview has the whole cut on its entry, and says what cash will move" with test_tabs {
+  tab = try_cut(paid: "900", dollars: "100")
+  expect tab.texts(css(".share")) == ["$100.00", "–", "–"]
+  expect tab.is_visible("$90.00 of cash will move from T1 to the bill's other entries.")
+  tab.type("Amount", "10")
+  expect tab.texts(css(".share")) == ["$10.00", "–", "–"]
+  expect not tab.has_text(css("dialog"), "will move")
 }

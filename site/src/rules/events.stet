@@ -41,6 +41,14 @@ pub fn largest_cut(line: Trail, owed_on_bill: Cents) -> Cents {
   min(line.flow.owed + line.flow.cash, owed_on_bill)
 }
 
+// How much cash the event would move from one entry to the others.
+pub fn cash_to_move(lines: [Trail], event: Event) -> Cents {
+  :aimed_cut(id, _) = event.action else return 0
+  lines.sum(line => if line.entry.id == id { cash_freed(line, event.cents) } else { 0 })
+}
+
+fn cash_freed(line: Trail, cut: Cents) -> Cents { max(cut - line.flow.owed, 0) }
+
 // The line has lost just this much more, at this step, and under this approver and no other.
 spec fn bears(was: Trail, now: Trail, kind: LossKind, approver: Str, cents: Int) -> Bool {
   now.flow.gain == was.flow.gain
@@ -166,7 +174,7 @@ fn cut_one(edit lines: List<Trail>, id: Str, approver: Str, cents: Cents) fails 
   most = largest_cut(lines[found], total_owed(lines))
   if cents > most { fail Refusal.more_than_can_be_cut(most) }
 
-  freed = max(cents - lines[found].flow.owed, 0)
+  freed = cash_freed(lines[found], cents)
   lines[found].release(freed)
   lines[found].lose(Loss { kind: :aimed_cut, approver, cents })
 

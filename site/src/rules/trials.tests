@@ -26,8 +26,8 @@ test "a trial that doesn't fit is left out, and those after it still count" {
 
 test "a preview shows how an amount would land, up to all that's owed" {
   (bill, date) = (two_bills().bills[0], day("2026-02-28"))
-  expect preview(bill, date, :payment, "$400") is :ready(_, [300_00, 100_00])
-  expect preview(bill, date, :aimed_cut("b", "Pat"), "100") is :ready(_, [0, 100_00])
+  expect preview(bill, date, :payment, "$400") is :ready(_, [300_00, 100_00], 0)
+  expect preview(bill, date, :aimed_cut("b", "Pat"), "100") is :ready(_, [0, 100_00], 0)
   expect preview(bill, date, :payment, "400.01")
     == :refused("That won't fit: only $400.00 is still owed on it.")
   expect preview(bill, date, :payment, " ") == :blank

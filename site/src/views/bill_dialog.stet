@@ -14,11 +14,11 @@ pub view BillDialog(bill: Bill, on.close) {
   var answers = Answers { entry: bill.entries[0].id, approver: bill.matter().partner }
   live lines = bill.trails(calendar.day)
   live outcome = preview(bill, calendar.day, @answers.action(), @answers.amount)
-  live shares: List<Int> = if @outcome is :ready(_, cents) { cents } else { [] }
+  live shares: List<Int> = if @outcome is :ready(_, cents, _) { cents } else { [] }
   live added_count = library.added.count(trial => trial.bill == bill.terms.number)
 
   fn add() {
-    if @outcome is :ready(event, _) {
+    if @outcome is :ready(event, _, _) {
       trial = Trial { bill: bill.terms.number, event }
       if library.save(:add(trial), library.current) { @answers.amount = "" }
     }

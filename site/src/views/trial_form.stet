@@ -65,13 +65,18 @@ pub view TrialForm(edit answers: Answers, lines: [Trail], preview: Preview, on.a
         value={edit @answers.amount}
       />
     </label>
-    <button class="primary" disabled={preview is not :ready(_, _)}>"Add to the bill"</button>
+    <button class="primary" disabled={preview is not :ready(_, _, _)}>"Add to the bill"</button>
     <small
       id="trial-hint"
       role="status"
       class={if preview is :refused(_) { "danger" } else { "muted" }}
     >
-      if preview is :refused(reason) { "{reason}" } else { "{@answers.kind.hint}" }
+      match preview {
+        :refused(reason) => "{reason}"
+        :ready(_, _, moved) if moved > 0 =>
+          "{money(moved)} of cash will move from {@answers.entry} to the bill's other entries."
+        else => "{@answers.kind.hint}"
+      }
     </small>
   </form>
 }
