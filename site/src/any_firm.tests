@@ -49,7 +49,7 @@ fn entries_for(work: [Work], title: Str, partner: Name) -> List<Entry> {
   })
 }
 
-fn bill_for(case: Case, number: Str) -> Bill {
+pub fn bill_for(case: Case, number: Str) -> Bill {
   basis: Basis = if case.fee is some(fee) { :fixed_fee(fee) } else { :hourly }
   terms = Terms { number, issued: day("2025-12-30"), basis, agreed_by: case.agreed_by.name }
   var bill =

@@ -119,3 +119,29 @@ test "a preview has the whole cut on its entry, and says what cash will move" wi
   expect tab.texts(css(".share")) == ["$10.00", "–", "–"]
   expect not tab.has_text(css("dialog"), "will move")
 }
+
+test "the history says how much cash each cut moved, if it moved any" with test_tabs {
+  tab = open_sheet(sheet([pay("900"), cut("T1", "5"), cut("T1", "35"), cut("T1", "60")]))
+  tab.click("Open bill B1")
+  expect tab.texts(css(".history li"))[1..5] == [
+    "Payment −$900.00 Feb 20, 2026",
+    "Cut to T1 −$5.00 Mar 10, 2026 · Quinn",
+    "Cut to T1 −$35.00 Mar 10, 2026 · Quinn · $30.00 of cash moved to the other entries",
+    "Cut to T1 −$60.00 Mar 10, 2026 · Quinn · $60.00 of cash moved to the other entries",
+  ]
+}
+
+test "a cut that moves cash is kept after a reload, and undo puts the cash back" with test_tabs {
+  set_time_limit(120s)
+  cash = css("#lines tbody .step-cash")
+  tab = try_cut(paid: "900", dollars: "100")
+  tab.click("Add to the bill")
+  tab.reload()
+  tab.click("Open bill B1")
+  expect tab.texts(cash) == ["–", "$600.00", "$300.00"]
+  expect tab.texts(css(".history li"))[2]
+    == "Cut to T1 −$100.00 Feb 28, 2026 · Pat · Added by you · $90.00 of cash moved to the other entries"
+  tab.click("Undo your last change")
+  expect tab.texts(cash) == ["$90.00", "$540.00", "$270.00"]
+  expect not tab.has_text(css(".history"), "moved")
+}

@@ -2,7 +2,7 @@
 import time { Date }
 import ./audit { passes_audit }
 import ./entries { Entry, Matter }
-import ./events { Event, Refusal, apply, fits, follows }
+import ./events { Event, Refusal, apply, cash_to_move, fits, follows }
 import ./pricing
 import ./shares { Cents }
 import ./trails { Trail }
@@ -119,23 +119,43 @@ pub fn unbilled_trails(entries: [Entry], day: Date) -> List<Trail> {
   entries.filter(entry => entry.date <= day).map(entry => Trail.unbilled(entry))
 }
 
+// How much cash each of the events moved from one entry to the others.
+pub fn Bill.cash_moved(self) -> List<Cents> {
+  var lines = @priced(), moved = List<Cents>()
+  for event in @events {
+    moved.push(cash_to_move(lines, event))
+    replay(edit lines, event)
+  }
+
+  moved
+}
+
 fn Bill.settle(self, day: Date) -> List<Trail> {
   claim @is_work_of(result) and is_settled(result, @terms, @events_by(day))
   claim passes_audit(result, self, @events_by(day))
 
-  var lines = match @terms.basis {
-    :hourly => pricing.by_the_hour(@terms.number, @entries, @terms.agreed_by)
-    :fixed_fee(fee) => pricing.under_fixed_fee(@terms.number, @entries, fee, @terms.agreed_by)
-  }
-
+  var lines = @priced()
   for at, event in @events {
     invariant @events[..at].filter(it => it.date <= day) == @events[..at]
     invariant is_settled(lines, @terms, @events[..at])
 
     if event.date > day { break }
-    apply(edit lines, event) catch _ { panic("each event was checked when it was recorded") }
+    replay(edit lines, event)
   }
 
   proof audit.settled_lines_pass(lines, self, @events_by(day))
   lines
+}
+
+fn Bill.priced(self) -> List<Trail> {
+  match @terms.basis {
+    :hourly => pricing.by_the_hour(@terms.number, @entries, @terms.agreed_by)
+    :fixed_fee(fee) => pricing.under_fixed_fee(@terms.number, @entries, fee, @terms.agreed_by)
+  }
+}
+
+fn replay(edit lines: List<Trail>, event: Event) {
+  proved require every line in lines { line.bill is not none }
+
+  apply(edit lines, event) catch _ { panic("each event was checked when it was recorded") }
 }

@@ -26,6 +26,9 @@ pub fn history(bill: Bill, day: Date) -> List<Item> {
     Item { step: :gain, title: "Fixed-fee gain", detail: agreed, cents: flow.gain },
   ]
 
+  // The events are in order of date, so those that had happened come first.
+  (happened, moved) = (bill.events.count(event => event.date <= day), bill.cash_moved())
+
   [
     Item {
       step: :standard,
@@ -35,7 +38,7 @@ pub fn history(bill: Bill, day: Date) -> List<Item> {
     },
   ]
     + pricing.filter(item => item.cents > 0)
-    + bill.events.filter(event => event.date <= day).map(event => item_for(event))
+    + List.filled_by(happened, i => item_for(bill.events[i], moved[i]))
     + [
       Item {
         step: :owed,
@@ -46,7 +49,7 @@ pub fn history(bill: Bill, day: Date) -> List<Item> {
     ]
 }
 
-fn item_for(event: Event) -> Item {
+fn item_for(event: Event, moved: Cents) -> Item {
   (step, title, approver) = match event.action {
     :aimed_cut(entry, name) => (Step.aimed_cut, "Cut to {entry}", name)
     :general_cut(name) => (Step.general_cut, "General cut", name)
@@ -54,7 +57,8 @@ fn item_for(event: Event) -> Item {
     :payment => (Step.cash, "Payment", "")
   }
 
-  facts = [short_date(event.date), approver, event.note]
+  movement = if moved > 0 { "{money(moved)} of cash moved to the other entries" } else { "" }
+  facts = [short_date(event.date), approver, event.note, movement]
   Item {
     step,
     title,
