@@ -11,7 +11,7 @@ pub type Days = Int where 0 <= it <= 2
 pub type Percent = Int where 0 <= it <= 100
 pub type Fee = Int where 0 <= it <= 1_000_000_000_00
 
-pub data Work { person: Name, seniority: Seniority, time: Hundredths, rate: Rate, agreed: Percent }
+pub data Work { days: Days, person: Name, seniority: Seniority, time: Hundredths, rate: Rate, agreed: Percent }
 pub type Kind = aimed_cut(place: u8) | general_cut | write_off | payment
 
 // It takes this percentage of the most that it could, this many days after the event before it.
@@ -36,7 +36,7 @@ fn entries_for(work: [Work], title: Str, partner: Name) -> List<Entry> {
     rate = max(work[i].rate, 1_00)
     Entry {
       id: "{title}-{i}",
-      date: after(day("2025-12-27"), i),
+      date: after(day("2025-12-27"), work[i].days),
       matter: Matter { client: "Acme", title, partner: partner.name },
       person: work[i].person.name,
       seniority: work[i].seniority,

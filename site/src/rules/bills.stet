@@ -1,7 +1,7 @@
 // A bill, with the work that's on it and all that has happened to it since.
 import time { Date }
 import ./audit { passes_audit }
-import ./entries { Entry, Matter }
+import ./entries { Entry, Matter, is_in_order }
 import ./events { Event, Refusal, apply, cash_to_move, fits, follows }
 import ./pricing
 import ./shares { Cents }
@@ -37,6 +37,8 @@ pub type Bill {
   claim every entry in @entries { entry.date <= @terms.issued }
   // A cut names its entry by id, so no two may share one.
   claim @entries.all_distinct(entry => entry.id)
+  // Odd cents fall by the entries' order, so that depends on nothing but the entries themselves.
+  claim is_in_order(@entries)
   // Its events are in order of date, and none is earlier than the bill.
   claim every event in @events { event.date >= @terms.issued }
   claim every later in 0..@events.size {

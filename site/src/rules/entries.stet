@@ -35,6 +35,14 @@ pub data Entry {
   agreed_rate: Rate,
 } where standard_rate >= least_standard_rate and agreed_rate <= standard_rate
 
+// Entries go by date, and then by id as text, so T10 comes before T2.
+pub spec fn is_in_order(entries: [Entry]) -> Bool {
+  every i in 1..entries.size {
+    (first, second) = (entries[i - 1], entries[i])
+    first.date < second.date or (first.date == second.date and first.id <= second.id)
+  }
+}
+
 // A value is rounded to the nearest cent, and a half goes up.
 spec fn is_value_of(cents: Int, hundredths: Int, rate: Int) -> Bool {
   -50 < cents * 100 - hundredths * rate <= 50

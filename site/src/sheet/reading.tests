@@ -117,12 +117,13 @@ test "the order of the rows only matters for a bill's events on one day" (firm: 
   books = firm.books()
 
   // The rows in a run keep their order, and the runs are shuffled together.
-  var runs: List<List<Text>> = [
-    books.bills.map(bill => row_for_bill(bill.terms)),
-    books.unbilled.map(entry => row_for_time(entry, "")),
-  ]
+  var runs = List<List<Text>>()
+  for entry in books.unbilled { runs.push([row_for_time(entry, "")]) }
+
   for bill in books.bills {
-    runs.push(bill.entries.map(entry => row_for_time(entry, bill.terms.number)))
+    runs.push([row_for_bill(bill.terms)])
+    for entry in bill.entries { runs.push([row_for_time(entry, bill.terms.number)]) }
+
     for _, events in bill.events.group_by(event => event.date) {
       runs.push(events.map(event => row_for_event(event, bill.terms.number)))
     }
