@@ -19,10 +19,7 @@ The brief doesn't settle these, and the proofs allow each of them.
    overrun.
 2. **Is "Ann" the same person as "ann"?** Names are compared exactly, so they get a row each, and
    two people with one name share a row. The alternatives are to ignore case, or to give people ids.
-3. **Should odd cents even out over a bill's life?** Each share is within a cent, but a cut's
-   rounding never goes against a bill's first entry, or in favor of its last. After 100 cuts of 9¢,
-   an entry that's a tenth of its bill can have borne none of its 90¢. The totals are still exact.
-4. **Must a change outlast a crash of the browser?** One that's killed can lose its last minute of
+3. **Must a change outlast a crash of the browser?** One that's killed can lose its last minute of
    saves, and if two tabs save at the same instant, one change can be lost. There's room for about 5
    MB, and the page says when a save fails. Sturdier storage would mean moving what's been saved.
 
@@ -50,6 +47,12 @@ The brief doesn't settle these, and the proofs allow each of them.
   it, and what's owed on the whole bill. It first takes what's owed on its entry. Any more frees
   that much of the entry's cash, which moves to the bill's other entries, shared as a payment is.
   The cash moves on the cut's date, so earlier months read as they did.
+- A bill's entries are taken in order of date, and then of id compared as text, so T10 comes before
+  T2. Odd cents lean toward the last of them. Each share is within a cent and the totals are exact,
+  but it needn't even out: after 100 cuts of 9¢, a first entry that's a tenth of its bill can have
+  borne none of its 90¢.
+- Unbilled time is in that order too, and bills go by date and then number. That's the order of the
+  download, and it decides between leads that tie.
 - Discounts and overruns count as approved by the partner who agreed the rates or the fee.
 - The partner chart goes by who is in charge of the matter, who needn't be the one who approved a
   cut.

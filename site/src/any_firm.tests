@@ -11,7 +11,15 @@ pub type Days = Int where 0 <= it <= 2
 pub type Percent = Int where 0 <= it <= 100
 pub type Fee = Int where 0 <= it <= 1_000_000_000_00
 
-pub data Work { days: Days, person: Name, seniority: Seniority, time: Hundredths, rate: Rate, agreed: Percent }
+pub data Work {
+  days: Days,
+  person: Name,
+  seniority: Seniority,
+  time: Hundredths,
+  rate: Rate,
+  agreed: Percent,
+}
+
 pub type Kind = aimed_cut(place: u8) | general_cut | write_off | payment
 
 // It takes this percentage of the most that it could, this many days after the event before it.
@@ -27,7 +35,7 @@ pub fn Firm.books(self) -> Books {
   cases = [@first] + @others
   Books {
     bills: List.filled_by(cases.size, i => bill_for(cases[i], "B{i}")),
-    unbilled: entries_for(@unbilled, "U", :pat),
+    unbilled: entries_for(@unbilled, "U", :pat).sorted_by(entry => entry.date),
   }
 }
 

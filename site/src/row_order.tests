@@ -1,7 +1,13 @@
 // Sorting a sheet's rows changes nothing that the page shows.
+import json
+import test_tabs { css, open_blank_tab }
+import ./pages { open_sheet, reconciliation }
 import ./rules/books { Books }
+import ./rules/events { Event }
 import ./rules/findings { findings }
 import ./rules/helpers { day }
+import ./rules/saved { Saved, Sheet }
+import ./rules/trials { Trial }
 import ./sheet/reading { read_books }
 
 const header = "record,date,bill,entry,amount,approver,client,matter,partner,person,seniority,task,hours,standard_rate"
@@ -31,6 +37,36 @@ fn figures(books: Books) -> List<(Text, Int, Int)> {
 test "a cut of all that a general cut left is accepted, whichever entry's row is first" {
   books = in_any_order([work("T1", 1), work("T2", 2), bill_row, general_cut, cut("T1", "66.67")])
   expect figures(books) == [("T1", 33_33, 0), ("T2", 66_67, 133_33)]
+}
+
+test "an entry's date counts before its id" {
+  books = in_any_order([work("T1", 1), work("T2", 2, date: "2026-01-04"), bill_row, general_cut])
+  expect figures(books) == [("T2", 66_66, 133_34), ("T1", 33_34, 66_66)]
+}
+
+test "ids are compared as text, and not as numbers or without their case" {
+  (first, second) = each(("T10", "T9"), ("10", "9"), ("Z", "a"))
+  books = in_any_order([work(first, 1), work(second, 2), bill_row, general_cut])
+  expect figures(books) == [(first, 33_33, 66_67), (second, 66_67, 133_33)]
+}
+
+// These were saved when the rows' order counted, and left $133.34 owed on T2.
+const t2_first = [header, work("T2", 2), work("T1", 1), bill_row, general_cut].join("\n")
+
+test "if a saved sheet no longer fits by a cent, the page names the row" with test_tabs {
+  set_time_limit(120s)
+  tab = open_sheet("{t2_first}\n{cut("T2", "133.34")}")
+  expect tab.is_visible("small.csv: Row 6: at most $133.33 can be cut from that entry.")
+}
+
+test "if a saved change no longer fits by a cent, the page says so" with test_tabs {
+  event = Event { date: day("2026-02-28"), action: :aimed_cut("T2", "Pat"), cents: 133_34 }
+  sheet = Sheet { name: "small.csv", text: t2_first }
+  tab = open_blank_tab()
+  tab.store(:local, "books", json.encode(Saved { sheet, trials: [Trial { bill: "B1", event }] }))
+  tab.visit("/")
+  expect tab.has_text(css("#changes"), "1 no longer fit")
+  expect reconciliation(tab) == "$300.00 $0.00 $100.00 $200.00 $0.00"
 }
 
 test "of two leads that stand out equally, the same one is shown, whichever bill's row is first" {

@@ -1,7 +1,7 @@
 // A bill, with the work that's on it and all that has happened to it since.
 import time { Date }
 import ./audit { passes_audit }
-import ./entries { Entry, Matter, is_in_order }
+import ./entries { Entry, Matter, in_order, is_in_order }
 import ./events { Event, Refusal, apply, cash_to_move, fits, follows }
 import ./pricing
 import ./shares { Cents }
@@ -63,7 +63,7 @@ pub fn Bill.of(terms: Terms, entries: [Entry]) -> Bill? {
   claim (result is not none)
     == (not entries.is_empty() and is_earlier and entries.all_distinct(entry => entry.id))
   claim if result is some(bill) {
-    bill.terms == terms and bill.entries == entries and bill.events.is_empty()
+    bill.terms == terms and is_permutation(bill.entries, entries) and bill.events.is_empty()
   }
 
   if entries.is_empty() or entries.any(entry => entry.date > terms.issued) { return none }
@@ -75,7 +75,7 @@ pub fn Bill.of(terms: Terms, entries: [Entry]) -> Bill? {
     ids.add(entry.id)
   }
 
-  Bill { terms, entries }
+  Bill { terms, entries: in_order(entries) }
 }
 
 pub fn Bill.matter(self) -> Matter { @entries[0].matter }

@@ -43,6 +43,12 @@ pub spec fn is_in_order(entries: [Entry]) -> Bool {
   }
 }
 
+pub fn in_order(entries: [Entry]) -> List<Entry> {
+  claim is_permutation(result, entries) and is_in_order(result)
+
+  entries.sorted_by(entry => (entry.date, entry.id[..]))
+}
+
 // A value is rounded to the nearest cent, and a half goes up.
 spec fn is_value_of(cents: Int, hundredths: Int, rate: Int) -> Bool {
   -50 < cents * 100 - hundredths * rate <= 50

@@ -3,7 +3,7 @@ import random { Rng }
 import time { Date }
 import ../rules/bills { Basis, Bill, Terms }
 import ../rules/books { Books }
-import ../rules/entries { Entry, Matter }
+import ../rules/entries { Entry, Matter, in_order }
 import ../rules/events { Action, Event, total_owed }
 import ./firm { Case, Client, Person, Task, notes_for }
 
@@ -28,8 +28,7 @@ pub fn sample_books() -> Books {
     }
   }
 
-  for _, work in waiting { books.unbilled.extend(work) }
-
+  books.unbilled = in_order(waiting.values().flat_map(work => work))
   books
 }
 

@@ -1,7 +1,9 @@
 // Reads books from a sheet, or says which row is wrong. The rows may be in any order.
 import ../rules/bills { Basis, Bill, Terms }
 import ../rules/books { Books }
-import ../rules/entries { Entry, Hundredths, Matter, Rate, Seniority, least_standard_rate }
+import ../rules/entries {
+  Entry, Hundredths, Matter, Rate, Seniority, in_order, least_standard_rate,
+}
 import ../rules/events { Action, Event }
 import ./rows { Column, Problem, Row, read_rows }
 
@@ -51,6 +53,9 @@ fn put_work_on_bills(times: [Row], bills: [Row]) -> Books {
     books.bills.push(read_bill(row, work.swap_remove(row.cell(:bill)) else []))
   }
 
+  // Where leads or a table's rows tie, the books' order decides, so it mustn't be the sheet's.
+  books.bills.sort_by(bill => (bill.terms.issued, bill.terms.number[..]))
+  books.unbilled = in_order(books.unbilled)
   books
 }
 

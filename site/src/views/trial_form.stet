@@ -73,8 +73,9 @@ pub view TrialForm(edit answers: Answers, lines: [Trail], preview: Preview, on.a
     >
       match preview {
         :refused(reason) => "{reason}"
-        :ready(_, _, moved) if moved > 0 =>
-          "{money(moved)} of cash will move from {@answers.entry} to the bill's other entries."
+        :ready(_, _, moved)
+          if moved
+            > 0 => "{money(moved)} of cash will move from {@answers.entry} to the bill's other entries."
         else => "{@answers.kind.hint}"
       }
     </small>
