@@ -152,6 +152,15 @@ pub fn apply(edit lines: List<Trail>, event: Event) fails Refusal {
   claim succeeds == fits(old lines, event)
   claim if fails { lines == old lines } else { follows(old lines, lines, event) }
 
+  // Nobody else is the worse for an entry cut, and the firm has as much cash as it had.
+  claim if event.action is :aimed_cut(id, _) {
+    lines.sum(line => line.flow.cash) == (old lines).sum(line => line.flow.cash)
+      and every i, was in old lines {
+        was.entry.id == id
+          or (lines[i].losses == was.losses and lines[i].flow.cash >= was.flow.cash)
+      }
+  }
+
   match event.action {
     :aimed_cut(id, approver) => cut_one(edit lines, id, approver, event.cents)
     :general_cut(approver) => cut_all(edit lines, :general_cut, approver, event.cents)
@@ -204,6 +213,9 @@ fn pay(edit lines: List<Trail>, cents: Cents) fails Refusal {
   claim is_same_work(old lines, lines)
   claim if fails { lines == old lines } else { is_shared(old lines, lines, cents) }
   claim every i, line in old lines { has_collected(line, lines[i]) }
+  claim if succeeds {
+    lines.sum(line => line.flow.cash) == (old lines).sum(line => line.flow.cash) + cents
+  }
 
   shares = shares_of(lines, cents)
   for at, share in shares { lines[at].collect(share) }

@@ -34,6 +34,11 @@ test "an aimed cut can't spill onto other entries" {
   expect after([(:aimed_cut("c", "Pat"), 1)]) fails Refusal.no_such_entry
 }
 
+test "an entry that took a payment's only cent gives it up when it's struck out" {
+  lines = after([(:general_cut("Pat"), 399_96), (:payment, 1), (:aimed_cut("b", "Pat"), 1)])
+  expect lines.map(line => (line.flow.cash, line.flow.owed)) == [(1, 2), (0, 0)]
+}
+
 test "a general cut is shared by what's left on each entry" {
   lines = after([(:aimed_cut("a", "Pat"), 200_00), (:general_cut("Quinn"), 50_00)])
   expect lines.map(line => line.flow.lost.general_cut) == [25_00, 25_00]

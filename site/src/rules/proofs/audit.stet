@@ -34,7 +34,10 @@ proof fn an_event_keeps_it(was: [Trail], now: [Trail], bill: Bill, earlier: [Eve
   claim passes_audit(now, bill, earlier + [event])
 
   takes_its_amount(was, now, event)
-  moves_together(was, now, line => line.flow.cash, event.action == :payment)
+  if event.action is not :aimed_cut(_, _) {
+    moves_together(was, now, line => line.flow.cash, event.action == :payment)
+  }
+
   prove has_right_aimed_cuts(now, earlier + [event])
   prove every kind: LossKind {
     every name: Text {
@@ -43,7 +46,12 @@ proof fn an_event_keeps_it(was: [Trail], now: [Trail], bill: Bill, earlier: [Eve
           + if is_cut_by(event, kind, name) { event.cents } else { 0 }
     }
   } by {
-    moves_together(was, now, line => line.approved(kind, name), is_cut_by(event, kind, name))
+    if event.action is :aimed_cut(id, _)
+        and was.find_where(line => line.entry.id == id) is some(at) {
+      moves_alone(was, now, at, line => line.approved(kind, name))
+    } else {
+      moves_together(was, now, line => line.approved(kind, name), is_cut_by(event, kind, name))
+    }
   }
 
   prove has_right_approvers(now, bill.terms, earlier + [event])
@@ -73,4 +81,15 @@ proof fn moves_together(was: [Trail], now: [Trail], amount: fn(Trail) -> Int, ri
   if was.size > 0 {
     moves_together(was[..was.size - 1], now[..now.size - 1], amount, rises)
   }
+}
+
+// If an amount changes on just one line, its sum changes by as much.
+proof fn moves_alone(was: [Trail], now: [Trail], at: Int, amount: fn(Trail) -> Int) {
+  require now.size == was.size and 0 <= at < was.size
+  require every i, line in was { i == at or amount(now[i]) == amount(line) }
+  claim now.sum(amount) - was.sum(amount) == amount(now[at]) - amount(was[at])
+
+  moves_together(was.without(at), now.without(at), amount, false)
+  sum_without(was, at, amount)
+  sum_without(now, at, amount)
 }
