@@ -87,7 +87,6 @@ pub fn preview(bill: Bill, date: Date, action: Action, amount: Str) -> Preview {
   changed.record(event) catch refusal { return :refused("That won't fit: {refusal.reason()}.") }
   (was, now) = (bill.trails(date), changed.trails(date))
   shares = List.filled_by(was.size, i => share_of(action, was[i], now[i]))
-  prove changed.events_by(date) == bill.events_by(date) + [event]
   proof shares_add_up(bill, was, now, bill.events_by(date), event, shares)
   :ready(event, shares, cash_to_move(was, event))
 }

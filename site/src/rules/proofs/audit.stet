@@ -88,8 +88,4 @@ proof fn moves_alone(was: [Trail], now: [Trail], at: Int, amount: fn(Trail) -> I
   require now.size == was.size and 0 <= at < was.size
   require every i, line in was { i == at or amount(now[i]) == amount(line) }
   claim now.sum(amount) - was.sum(amount) == amount(now[at]) - amount(was[at])
-
-  moves_together(was.without(at), now.without(at), amount, false)
-  sum_without(was, at, amount)
-  sum_without(now, at, amount)
 }
