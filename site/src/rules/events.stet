@@ -180,10 +180,14 @@ fn cut_one(edit lines: List<Trail>, id: Str, approver: Str, cents: Cents) fails 
   claim if fails { lines == old lines } else { is_aimed(old lines, lines, id, approver, cents) }
 
   found = lines.find_where(line => line.entry.id == id) else fail Refusal.no_such_entry
-  most = largest_cut(lines[found], total_owed(lines))
-  if cents > most { fail Refusal.more_than_can_be_cut(most) }
-
   freed = cash_freed(lines[found], cents)
+
+  // A cut that frees nothing always fits, so it needn't add up the bill each time it's replayed.
+  if freed > 0 {
+    most = largest_cut(lines[found], total_owed(lines))
+    if cents > most { fail Refusal.more_than_can_be_cut(most) }
+  }
+
   lines[found].release(freed)
   lines[found].lose(Loss { kind: :aimed_cut, approver, cents })
 
