@@ -10,19 +10,6 @@ It's written in Stet, whose pages are experimental. It has only been tried in Ch
     stet prove --thorough             # proves the claims
     stet test --thorough --scripts    # runs the tests, some of them in Chromium
 
-## Questions for the owner
-
-The brief doesn't settle these, and the proofs allow each of them.
-
-1. **Can a fixed fee be billed in advance, or in parts?** A fee covers only the work on its own
-   bill, which has to be done by then. Later work on that matter stays outstanding, and is never an
-   overrun.
-2. **Is "Ann" the same person as "ann"?** Names are compared exactly, so they get a row each, and
-   two people with one name share a row. The alternatives are to ignore case, or to give people ids.
-3. **Must a change outlast a crash of the browser?** One that's killed can lose its last minute of
-   saves, and if two tabs save at the same instant, one change can be lost. There's room for about 5
-   MB, and the page says when a save fails. Sturdier storage would mean moving what's been saved.
-
 ## Using it
 
 - **Choose a step of the waterfall** to chart it by client, partner, task and seniority.
@@ -35,12 +22,14 @@ The brief doesn't settle these, and the proofs allow each of them.
   payment or a write-off. Your changes are kept in the browser, and can be undone.
 - **Download the books** as CSV, change them in a spreadsheet, and open them again.
 
-## Choices where the brief is silent
+## Choices and limits
 
 - An unpaid balance is outstanding, however old it is, until a partner cuts it or writes it off.
 - Unbilled work stays at its standard value. Even an agreed discount only counts once it's billed.
 - A fixed fee covers the work on its bill, and is shared by standard value. The difference is an
   overrun or a gain, and a gain on one bill isn't netted against an overrun on another.
+- A fixed fee can't be billed in advance or in parts. Later work on that matter stays outstanding
+  until it's on a bill of its own.
 - A general cut, a payment or a write-off is shared by what's still owed on each entry. No amount
   can be more than what's owed on the bill, so there are no refunds or credit balances.
 - An entry cut can be up to the smaller of two amounts: what's owed on the entry plus the cash on
@@ -56,6 +45,8 @@ The brief doesn't settle these, and the proofs allow each of them.
 - Discounts and overruns count as approved by the partner who agreed the rates or the fee.
 - The partner chart goes by who is in charge of the matter, who needn't be the one who approved a
   cut.
+- Names are compared exactly, so "Ann" and "ann" get a row each, and two people with one name share
+  a row.
 - Choosing an approver narrows the losses in the bar charts and the tables. It leaves out no work,
   so the reconciliation, the waterfall's bars, the leads and the months stay as they were.
 - A loss is given as a percentage of billed work, so slow billing doesn't flatter anyone.
@@ -63,6 +54,10 @@ The brief doesn't settle these, and the proofs allow each of them.
   leads a matter, records time as a partner, or has approved something in the books.
 - Tabs share one set of books. If another tab alters them while a question is open, or unnoticed,
   what you asked for isn't done, and the page says so.
+- Books are kept only in the browser's storage, so a download is the way to keep them safe. A
+  browser that's killed can lose its last minute of saves, and if two tabs save at the same instant,
+  one change can be lost. There's room for about 5 MB, and the page says when a save fails.
+- A saved change that no longer fits its bill is left out, and the page says so.
 - If a saved sheet can't be read, the page says why, and shows the sample without your changes.
   They stay saved, and none can be added, until you open other books or go back to the sample.
 
@@ -74,16 +69,18 @@ returns.
 | Rule | Where |
 |-|-|
 | For any set of entries, and so under any filter: recorded value + fixed-fee gains − losses − unbilled − unpaid = cash, to the cent. | flow, totals |
+| No entry's cash or balance is below zero. | flow, events |
+| A bill's entries are in order of date and then id, whatever order they were given in. | bills, entries |
 | Each entry that had been recorded by that day is counted once, at its hours times its rate, to the nearest cent. | books, entries |
 | Work that hadn't been billed by that day keeps its standard value, and has lost nothing. | trails, bills, books |
 | A bill's work is priced by its own terms, and then takes each event up to that day, in order, by the three rules below. | bills, pricing |
-| A cut aimed at one entry takes its whole amount from that entry, and changes no other. | events, audit |
+| An entry cut's whole loss is on that entry. It changes no other entry's losses, and not the bill's total cash. It frees only as much cash as it's more than was owed there, and each other entry's share of that is within a cent of its exact proportion. If it frees none, no other entry changes. | events, audit |
 | A general cut, a payment, a write-off or a fixed fee is shared in full, and each entry's share is within a cent of its exact proportion. | shares, events, pricing |
 | A payment becomes cash, and never counts as a loss. The firm's cash is the payments that had arrived. | events, audit, books |
 | What's owed on a bill is its price, less its cuts, payments and write-offs. | audit, bills |
 | A cut or a write-off is under the partner who approved it, and a discount or an overrun is under whoever agreed the bill's terms. | audit, bills |
-| An event is accepted just if its bill exists, it's in order of date, and that much is owed. It goes on that bill alone, and one that's refused changes nothing. | events, bills, books |
-| A change that you try is offered just if the bill would accept it, and its shares add up. Your changes only add events to the books, each as you made it and on its own bill. | trials |
+| An event is accepted just if its bill exists, it's in order of date, and that much is owed on the bill. An entry cut also has to be within what's owed and paid on its entry. An event goes on that bill alone, and one that's refused changes nothing. | events, bills, books |
+| A change that you try is offered just if the bill would accept it, and its shares add up. An entry cut's are all on its entry. Your changes only add events to the books, each as you made it and on its own bill. | trials |
 | A filter picks the work that matches one of its choices in each chart that has any. | filters |
 | Each person's row has the losses on their own work, or those that they approved. Either way, the rows add up to all that was lost on that work, at each step. | totals, people |
 | The waterfall has every step, at its own amount, and its bars join up from the first to the last. | steps |
@@ -99,13 +96,15 @@ are **only tested**, mostly against six entries that are worked out by hand in
 site/src/small_firm.tests:
 
 - reading and writing CSV, including who agreed a bill's terms, that no two entries or bills have
-  the same number, and which cells aren't used. These are also tried on generated books, in any
-  order, and on awkward text. Excel is only imitated;
+  the same number, which cells aren't used, and that reordered rows give the same books. These are
+  also tried on generated books, and on awkward text. Excel is only imitated;
+- which entry gets an odd cent, the most that the page says can be cut, and the cash that a preview
+  or a history says is moved. Generated bills are also compared with plain accounts for these;
 - reading an amount that's typed, and which client, partner, task or month an entry is listed under;
 - that each view passes the right day, filter and approver to the rules, and draws what they return,
   including the sizes of bars, and how money is written;
 - the percentages, the leads, adding a bar's parts into its label, the order of bars and rows, a
-  bill's history, and each entry's share in a preview;
+  bill's history, and each entry's share in the preview of anything but an entry cut;
 - that a saved change which still fits is counted, and not set aside;
 - keeping things in the browser, and that each button passes on the books as you saw them when you
   pressed it, with two tabs open at once.
@@ -120,6 +119,8 @@ happen in the sheet's order. Dates are written as 2026-03-31, and numbers with a
 Between semicolons, 1.200 and 1,200 could each mean two things, so they count as mistakes. A sheet
 with a mistake is refused, and the page says what's wrong. Any row but a bill's may have a `note`.
 Any other cell is left out of the books, and the page lists those that have something in them.
+Such cells never get a sheet refused. But a payment, a general cut or a write-off that names an
+`entry` is a mistake, since it would be shared and not go to that entry.
 
 The download has a ' before each date and id, so that a spreadsheet won't rewrite it. The page
 ignores that mark. Keep it on any date that you add in Excel, as in `'2026-03-31`.
