@@ -20,6 +20,10 @@ It's written in Stet, whose pages are experimental. It has only been tried in Ch
 - **Replay the year,** or drag the slider to read the books as of any month's end.
 - **Open a bill** to see where each amount landed. If money is still owed on it, try a cut, a
   payment or a write-off. Your changes are kept in the browser, and can be undone.
+- **See what's getting old.** Unbilled work and unpaid bills are each charted by age, and listed by
+  matter or by bill. Choose a band to narrow its list, and again to clear that.
+- **Bill a matter** from that list, in the latest month. Hold back any entries, choose the terms,
+  check the preview, and raise the bill. It counts as one of your changes.
 - **Download the books** as CSV, change them in a spreadsheet, and open them again.
 
 ## Choices and limits
@@ -60,6 +64,39 @@ It's written in Stet, whose pages are experimental. It has only been tried in Ch
 - A saved change that no longer fits its bill is left out, and the page says so.
 - If a saved sheet can't be read, the page says why, and shows the sample without your changes.
   They stay saved, and none can be added, until you open other books or go back to the sample.
+
+### Ages
+
+- Age is in calendar days, up to the slider's day, in bands of 0–30, 31–60, 61–90 and over 90.
+  Unbilled work ages from each entry's date, at standard value. An unpaid balance ages from its
+  bill's date, and no payment or cut resets that. Age alone never makes a loss.
+- A matter is one client, title and partner in charge. A row has its amount and its oldest age. The
+  oldest come first, then the largest, and then by bill number, or by client, title and partner,
+  compared as text. Nothing with a zero amount is listed.
+- The panel follows the filters, and ignores a chosen step or approver. A band narrows its own list
+  to that band's money, and nothing else. It isn't a filter, so *Clear all* leaves it chosen.
+
+### Raising a bill
+
+- A bill can be raised wherever a change can be added: in the latest month, and not while a saved
+  sheet can't be read. It's dated at the end of the books' last month.
+- A draft has all of its matter's unbilled entries, whatever the filters or the band. Nothing changes
+  until it's raised, and closing it discards it.
+- It's hourly, at each entry's agreed rate, or for a fixed fee, which as in a sheet is from $0 to a
+  billion dollars. Anyone who could approve a change can have agreed its terms.
+- The suggested number counts on from the latest bill that ends in one. Spaces around a number are
+  ignored, and it's otherwise compared exactly. A blank or used number, a bad fee, or no ticked entry
+  is refused.
+- If another tab bills or frees some of the matter's work, an open draft says so, and can't be raised
+  until you've updated it.
+- Raising a bill changes no recorded value, cash, other bill or earlier month, and gives the figures
+  that the same bill in a sheet would. A sheet doesn't say who added a bill, so once the download has
+  been opened, it's a bill like any other, and can't be undone.
+- Undo on a raised bill takes back its changes one at a time, and then the bill, which frees its
+  entries and its number. *Undo all* removes raised bills too.
+- A saved bill that no longer fits is left out whole, with the changes made on it, and the page says
+  so. That's when its number is taken, or its entries aren't all unbilled, on one matter, and no later
+  than the bill. It stays saved until you undo all, and counts again if it comes to fit.
 
 ## The rules, and how they're checked
 
