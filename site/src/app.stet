@@ -3,6 +3,7 @@ import widgets/toasts { ToastList }
 import widgets/tooltips { Tooltips }
 import ./state/dashboard
 import ./state/library
+import ./views/ages { Ages }
 import ./views/bill_dialog { BillDialog }
 import ./views/charts { Charts }
 import ./views/findings { Findings }
@@ -30,6 +31,7 @@ view Page() {
     <div class="pair"><Waterfall/><Findings/></div>
     <Charts/>
     <div class="pair"><People/><Months/></div>
+    <Ages/>
     <Ledger/>
     <Method/>
     if dashboard.bill is some(bill) {

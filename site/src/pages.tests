@@ -46,3 +46,10 @@ pub fn table_rows(tab: BrowserTab, id: Str) -> List<Text> {
   cells = tab.texts(css("#{id} tbody td:not([colspan])"))
   cells.chunks(tab.count(css("#{id} thead th"))).map(row => row.join(" | "))
 }
+
+// The amount in each band of "unbilled" or "unpaid", youngest first.
+pub fn bands(tab: BrowserTab, stage: Str) -> Text { tab.texts(css("#{stage} .band b")).join(" ") }
+
+pub fn choose_band(tab: BrowserTab, stage: Str, label: Str) {
+  tab.click(css("#{stage} .band .name", text: label))
+}

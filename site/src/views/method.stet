@@ -25,5 +25,11 @@ pub view Method() {
         "Unbilled work keeps its whole standard value until the day it's billed. An unpaid balance is outstanding until a partner cuts it or writes it off."
       </p>
     </div>
+    <div>
+      <h2>"Age is in calendar days"</h2>
+      <p>
+        "Unbilled work ages from each entry's date, and an unpaid balance from its bill's date, up to the slider's day. No payment or cut resets that, and age alone never makes a loss."
+      </p>
+    </div>
   </footer>
 }
