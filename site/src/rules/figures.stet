@@ -5,7 +5,7 @@ import ./shares { Cents }
 type TwoPlaces = Decimal(2)
 
 // A billion dollars, which leaves room to add up any number of amounts.
-const largest_amount = 1_000_000_000_00
+pub const largest_amount = 1_000_000_000_00
 
 const month_names: List<Text> = [
   "January", "February", "March", "April", "May", "June", "July", "August", "September", "October",
