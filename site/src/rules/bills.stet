@@ -1,4 +1,5 @@
 // A bill, with the work that's on it and all that has happened to it since.
+import json { Json }
 import time { Date }
 import ./audit { passes_audit }
 import ./entries { Entry, Matter, in_order, is_in_order }
@@ -11,6 +12,9 @@ pub type Basis = hourly | fixed_fee(Cents)
 
 // `agreed_by` is the partner who agreed the rates or the fee.
 pub data Terms { number: Text, issued: Date, basis: Basis, agreed_by: Text }
+
+pub Basis is Json
+pub Terms is Json
 
 // The lines are as the terms price them, before anything has been cut or paid.
 pub spec fn is_priced(lines: [Trail], terms: Terms) -> Bool {

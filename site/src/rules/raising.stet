@@ -1,7 +1,15 @@
 // Moves some of a matter's unbilled work onto a new bill.
+import json { Json }
 import ./bills { Bill, Terms }
 import ./books { Books }
+import ./events { Event }
 import ./figures { largest_amount }
+
+// A bill that a reader raised, with its entries' ids. It holds its own changes, so that if it's ever
+// left out, they can't land on another bill that has its number.
+pub data Raised is Json { terms: Terms, entries: List<Text>, events: List<Event> = [] }
+
+pub fn Raised.change_count(self) -> Int { 1 + @events.size }
 
 pub table Obstacle | reason: Str {
   blank_number     | "The bill needs a number."
@@ -37,4 +45,25 @@ pub fn raise(edit books: Books, terms: Terms, ids: [Text]) fails Obstacle {
     other => (other.terms.issued, other.terms.number[..]) < (terms.issued, terms.number[..])
   )
   books.bills.insert(at, bill)
+}
+
+// `places` says where each bill that was raised is in the saved list, by its number. The others are
+// `left_out`, and `misfits` counts the changes that no longer fit a bill which still does.
+pub data Outcome { places: Map<Text, Int> = Map(), left_out: List<Raised> = [], misfits: Int = 0 }
+
+pub fn raise_all(edit books: Books, saved: [Raised]) -> Outcome {
+  var outcome = Outcome {}
+  for at, raised in saved {
+    raise(edit books, raised.terms, raised.entries) catch _ {
+      outcome.left_out.push(raised)
+      continue
+    }
+
+    outcome.places[raised.terms.number] = at
+    for event in raised.events {
+      books.record(raised.terms.number, event) catch _ { outcome.misfits += 1 }
+    }
+  }
+
+  outcome
 }

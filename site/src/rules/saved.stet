@@ -1,14 +1,39 @@
 // What's kept in the browser, and the ways that a reader can alter it. Every tab shares it.
 import json { Json }
-import ./trials { Trial }
+import ./books { Books }
+import ./events { Event }
+import ./raising { Outcome, Raised, raise_all }
+import ./trials { Trial, amend }
 
 pub data Sheet is Json { name: Text, text: Text }
-pub data Saved is Json { sheet: Sheet? = none, trials: List<Trial> = [] }
 
-// To open none is to go back to the sample.
-pub type Request = add(Trial) | undo_last(bill: Text) | undo_all | open(Sheet?)
+// `trials` are the changes to the sheet's own bills, or to the sample's.
+pub data Saved is Json { sheet: Sheet? = none, trials: List<Trial> = [], raised: List<Raised> = [] }
+
+// A raised bill is known by its place in the list. To open none is to go back to the sample.
+pub type Request =
+  | add(Trial)
+  | undo_last(bill: Text)
+  | raise(Raised)
+  | add_to_raised(place: Int, event: Event)
+  | undo_on_raised(place: Int)
+  | undo_all
+  | open(Sheet?)
 
 pub data Outdated {}
+
+pub fn Saved.change_count(self) -> Int { @trials.size + @raised.sum(bill => bill.change_count()) }
+
+// The books with the reader's changes, and what became of those.
+pub data Changed { books: Books, raised: Outcome, misfits: Int }
+
+// The trials come first, so that one whose own bill has gone can't land on a raised bill.
+pub fn Saved.applied_to(self, books: Books) -> Changed {
+  var amended = amend(books, @trials)
+  raised = raise_all(edit amended.books, @raised)
+  misfits = amended.misfits + raised.misfits
+  Changed { books: take amended.books, raised, misfits }
+}
 
 spec fn Saved.copies_of(self, trial: Trial) -> Int { @trials.count(it => it == trial) }
 
@@ -20,6 +45,7 @@ spec fn is_granted(was: Saved, now: Saved, request: Request) -> Bool {
     } else {
       now.trials == was.trials
     }
+    :raise(_) | :add_to_raised(_, _) | :undo_on_raised(_) => now.trials == was.trials
     :undo_all | :open(_) => now.trials.is_empty()
   }
 }
@@ -44,7 +70,10 @@ pub fn Saved.grant(edit self, request: Request, seen: Saved) fails Outdated {
     :undo_last(bill) => if @trials.find_last_where(trial => trial.bill == bill) is some(at) {
       _ = @trials.remove(at)
     }
-    :undo_all => @trials.clear()
+    :raise(bill) => @raised.push(bill)
+    :add_to_raised(place, event) => @raised[place].events.push(event)
+    :undo_on_raised(place) => if @raised[place].events.pop() is none { _ = @raised.remove(place) }
+    :undo_all => self = Saved { sheet: @sheet }
     :open(sheet) => self = Saved { sheet }
   }
 }

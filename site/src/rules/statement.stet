@@ -11,8 +11,9 @@ import ./trails { Trail }
 
 pub data Item { step: Step, title: Text, detail: Text, cents: Cents }
 
-// The items lead from the recorded value to what's still owed at the end of `day`.
-pub fn history(bill: Bill, day: Date) -> List<Item> {
+// The items lead from the recorded value to what's still owed at the end of `day`. A bill that
+// the reader raised has an item that says so.
+pub fn history(bill: Bill, day: Date, is_raised: Bool = false) -> List<Item> {
   flow = total(bill.trails(day))
   hours = two_places(bill.entries.sum(entry => entry.time))
   agreed = match bill.terms.basis {
@@ -26,6 +27,14 @@ pub fn history(bill: Bill, day: Date) -> List<Item> {
     Item { step: :gain, title: "Fixed-fee gain", detail: agreed, cents: flow.gain },
   ]
 
+  raising: List<Item> = if is_raised {
+    price = flow.standard + flow.gain - flow.lost.discount - flow.lost.overrun
+    detail = "{short_date(bill.terms.issued)} · {bill.terms.agreed_by} · Added by you"
+    [Item { step: :billed, title: "Bill raised", detail, cents: price }]
+  } else {
+    []
+  }
+
   // The events are in order of date, so those that had happened come first.
   (happened, moved) = (bill.events.count(event => event.date <= day), bill.cash_moved())
 
@@ -38,6 +47,7 @@ pub fn history(bill: Bill, day: Date) -> List<Item> {
     },
   ]
     + pricing.filter(item => item.cents > 0)
+    + raising
     + List.filled_by(happened, i => item_for(bill.events[i], moved[i]))
     + [
       Item {

@@ -26,6 +26,13 @@ pub fn open_bill(number: Str) {
 
 pub fn close_bill() { @bill_number = none }
 
+// A bill that's been undone stays closed, even if its number is used again.
+task forget_undone_bill {
+  run while @bill_number is not none and @bill is none
+
+  close_bill()
+}
+
 pub fn toggle(choice: Choice) { @filter.toggle(choice) }
 
 pub fn toggle_step(step: Step) { @focus.toggle_step(step) }

@@ -2,8 +2,9 @@
 import storage
 import widgets/toasts
 import ../rules/books { Books }
+import ../rules/events { Event }
 import ../rules/saved { Request, Saved, Sheet }
-import ../rules/trials { Trial, amend }
+import ../rules/trials { Trial }
 import ../sample/year { sample_books }
 import ../sheet/reading { read_books }
 import ../sheet/unused { Unused, unused_cells }
@@ -16,7 +17,7 @@ pub live current = @slot.value
 pub live sheet = @current.sheet
 live source = source_for(@sheet)
 live original = if @source is :own(books, _) { books } else { sample_books() }
-live amended = amend(@original, @added)
+live changed = @counted.applied_to(@original)
 
 pub live sheet_name = if @source is :own(_, _) { @sheet?.name } else { none }
 pub live unused: List<Unused> = if @source is :own(_, cells) { cells } else { [] }
@@ -24,9 +25,31 @@ pub live sheet_problem: Text? = if @source is :unreadable(reason) { reason } els
 pub live is_unreadable = @slot.is_unreadable or @sheet_problem is not none
 
 // The sample only stands in for a sheet that can't be read, so it doesn't take the changes.
-pub live added: List<Trial> = if @sheet_problem is none { @current.trials } else { [] }
-pub live books = @amended.books
-pub live misfits = @amended.misfits
+live counted = if @sheet_problem is none { @current } else { Saved {} }
+pub live change_count = @counted.change_count()
+pub live books = @changed.books
+pub live misfits = @changed.misfits
+pub live bills_left_out = @changed.raised.left_out
+
+pub fn is_raised(bill: Str) -> Bool { @changed.raised.places.has(bill) }
+
+pub fn change_count_on(bill: Str) -> Int {
+  place =
+    @changed.raised.places.get(bill) else return @counted.trials.count(trial => trial.bill == bill)
+  @counted.raised[place].change_count()
+}
+
+// Returns false if nothing was done.
+pub fn add(bill: Str, event: Event) -> Bool {
+  place = @changed.raised.places.get(bill) else return save(:add(Trial { bill, event }), @current)
+  save(:add_to_raised(place, event), @current)
+}
+
+// Takes back the bill's latest change, which for a raised bill may be the bill itself.
+pub fn undo_on(bill: Str) {
+  place = @changed.raised.places.get(bill)
+  _ = save(if place is some(at) { :undo_on_raised(at) } else { :undo_last(bill) }, @current)
+}
 
 // Returns false if nothing was done.
 pub fn save(request: Request, seen: Saved) -> Bool {

@@ -4,7 +4,7 @@ import ../rules/bills { Bill }
 import ../rules/events { total_owed }
 import ../rules/figures { money, short_date }
 import ../rules/statement { Item, history }
-import ../rules/trials { Trial, preview }
+import ../rules/trials { preview }
 import ../state/calendar
 import ../state/library
 import ./bill_lines { BillLines }
@@ -15,13 +15,13 @@ pub view BillDialog(bill: Bill, on.close) {
   live lines = bill.trails(calendar.day)
   live outcome = preview(bill, calendar.day, @answers.action(), @answers.amount)
   live shares: List<Int> = if @outcome is :ready(_, cents, _) { cents } else { [] }
-  live added_count = library.added.count(trial => trial.bill == bill.terms.number)
+  live added_count = library.change_count_on(bill.terms.number)
+  live is_raised = library.is_raised(bill.terms.number)
+  live items = history(bill, calendar.day, is_raised: @is_raised)
 
   fn add() {
-    if @outcome is :ready(event, _, _) {
-      trial = Trial { bill: bill.terms.number, event }
-      if library.save(:add(trial), library.current) { @answers.amount = "" }
-    }
+    :ready(event, _, _) = @outcome else return
+    if library.add(bill.terms.number, event) { @answers.amount = "" }
   }
 
   <Dialog class="bill" aria-label="Bill {bill.terms.number}" on.close={on.close()}>
@@ -34,7 +34,7 @@ pub view BillDialog(bill: Bill, on.close) {
         <button
           class="end"
           aria-label="Undo your last change"
-          on.click={_ = library.save(:undo_last(bill.terms.number), library.current)}
+          on.click={library.undo_on(bill.terms.number)}
         >
           <Icon name={icons.undo_2}/>"Undo"
         </button>
@@ -50,7 +50,7 @@ pub view BillDialog(bill: Bill, on.close) {
         tabindex="0"
         follow={if @added_count > 0 { @added_count }}
       >
-        for i, item in history(bill, calendar.day) key i { <HistoryItem item={item}/> }
+        for i, item in @items key i { <HistoryItem item={item}/> }
       </ol>
       <BillLines lines={@lines} shares={@shares}/>
     </div>
@@ -83,7 +83,7 @@ view HistoryItem(item: Item) {
 // This is how the item moves the balance, so a payment has a minus too.
 fn sign(item: Item) -> Text {
   match item.step {
-    :standard | :owed => ""
+    :standard | :billed | :owed => ""
     :gain => "+"
     else => "−"
   }

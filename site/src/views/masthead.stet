@@ -58,7 +58,7 @@ fn refuse(name: Str, reason: Str) {
 
 fn switch_to(sheet: Sheet?) {
   seen = library.current
-  if not seen.trials.is_empty() {
+  if seen.change_count() > 0 {
     detail = if library.sheet_problem is none {
       "They belong to the books that are open now. To keep them, download those first."
     } else {

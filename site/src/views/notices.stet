@@ -27,11 +27,18 @@ pub view Notices() {
       </div>
     </div>
   }
-  if not library.added.is_empty() {
+  if library.change_count > 0 {
     <div class="alert row" id="changes">
       <span>
-        "You've added {library.added.size.with_noun("change", "changes")} to these books."
+        "You've added {library.change_count.with_noun("change", "changes")} to these books."
         if library.misfits > 0 { " {library.misfits} no longer fit, and had to be left out." }
+        for i, bill in library.bills_left_out key i {
+          " Your bill {bill.terms.number} no longer fits, and had to be left out"
+          if not bill.events.is_empty() {
+            " with the {bill.events.size.with_noun("change", "changes")} made on it"
+          }
+          "."
+        }
       </span>
       <button class="small end" on.click={await undo_all()}>"Undo all"</button>
     </div>
