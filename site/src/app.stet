@@ -6,6 +6,7 @@ import ./state/library
 import ./views/ages { Ages }
 import ./views/bill_dialog { BillDialog }
 import ./views/charts { Charts }
+import ./views/draft_dialog { DraftDialog }
 import ./views/findings { Findings }
 import ./views/ledger { Ledger }
 import ./views/masthead { Masthead }
@@ -38,6 +39,9 @@ view Page() {
     <Method/>
     if dashboard.bill is some(bill) {
       <BillDialog key={bill.terms.number} bill={bill} on.close={dashboard.close_bill()}/>
+    }
+    if dashboard.drafted is some(matter) {
+      <DraftDialog matter={matter} on.close={dashboard.close_draft()}/>
     }
   </main>
   <ConfirmDialog/>

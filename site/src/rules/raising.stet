@@ -5,8 +5,8 @@ import ./books { Books }
 import ./events { Event }
 import ./figures { largest_amount }
 
-// A bill that a reader raised, with its entries' ids. It holds its own changes, so that if it's ever
-// left out, they can't land on another bill that has its number.
+// A bill that a reader raised, with its entries' ids. It holds its own changes, so that if it's
+// ever left out, they can't land on another bill that has its number.
 pub data Raised is Json { terms: Terms, entries: List<Text>, events: List<Event> = [] }
 
 pub fn Raised.change_count(self) -> Int { 1 + @events.size }

@@ -1,4 +1,5 @@
 // What the reader has chosen to look at.
+import ../rules/entries { Matter }
 import ../rules/filters { Choice, Filter }
 import ../rules/focus { Focus }
 import ../rules/steps { Step }
@@ -9,6 +10,7 @@ import ./library
 pub var filter = Filter {}
 pub var focus = Focus {}
 var bill_number: Text? = none
+pub var drafted: Matter? = none
 
 pub live all_trails = library.books.trails(calendar.day)
 pub live trails = @filter.select(@all_trails)
@@ -33,6 +35,10 @@ task forget_undone_bill {
   close_bill()
 }
 
+pub fn open_draft(matter: Matter) { @drafted = matter }
+
+pub fn close_draft() { @drafted = none }
+
 pub fn toggle(choice: Choice) { @filter.toggle(choice) }
 
 pub fn toggle_step(step: Step) { @focus.toggle_step(step) }
@@ -56,5 +62,6 @@ task start_over {
 
   clear()
   close_bill()
+  close_draft()
   calendar.go_to_end()
 }

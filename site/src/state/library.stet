@@ -4,7 +4,7 @@ import widgets/toasts
 import ../rules/books { Books }
 import ../rules/events { Event }
 import ../rules/saved { Request, Saved, Sheet }
-import ../rules/trials { Trial }
+import ../rules/trials { Trial, partners }
 import ../sample/year { sample_books }
 import ../sheet/reading { read_books }
 import ../sheet/unused { Unused, unused_cells }
@@ -28,6 +28,7 @@ pub live is_unreadable = @slot.is_unreadable or @sheet_problem is not none
 live counted = if @sheet_problem is none { @current } else { Saved {} }
 pub live change_count = @counted.change_count()
 pub live books = @changed.books
+pub live approvers = partners(@books)
 pub live misfits = @changed.misfits
 pub live bills_left_out = @changed.raised.left_out
 

@@ -1,5 +1,5 @@
 .stages { display: grid; grid-template-columns: repeat(2, minmax(0, 1fr)); gap: 1.25rem 2.5rem; }
-.stages > div { display: flex; flex-direction: column; gap: 0.4rem; outline: none; }
+.stages > div { display: flex; flex-direction: column; gap: 0.4rem; }
 
 h3 {
   display: flex;
@@ -38,9 +38,11 @@ h3 {
 
 .waiting { font-size: 0.85rem; }
 .waiting :global(:is(th, td)) { height: auto; padding: 0.3rem 0.4rem; }
-.waiting :global(td.wrap) { min-width: 0; }
+.waiting :global(th), .waiting :global(th *) { white-space: normal; line-height: 1.15; }
+.waiting :global(td.wrap) { min-width: 6rem; }
 .matter { display: grid; line-height: 1.25; overflow-wrap: anywhere; }
 .matter small { font-size: 0.75rem; }
+.why { font-size: 0.82rem; }
 .link { white-space: nowrap; }
 
 @media (max-width: 60rem) {

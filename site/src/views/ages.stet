@@ -13,6 +13,8 @@ table Stage | title: Str      | color: Literal  | nothing: Str {
 
 const first_page = Query { page_size: 10 }
 
+live can_bill = library.sheet_problem is none and calendar.is_at_end
+
 pub view Ages() {
   live unbilled = unbilled_work(dashboard.trails, calendar.day)
   live unpaid = unpaid_balances(library.books, dashboard.trails, calendar.day)
@@ -25,6 +27,16 @@ pub view Ages() {
           "Work ages from its own date, and a balance from its bill's. Choose a band to narrow its list."
         </p>
       </hgroup>
+      if library.sheet_problem is not none {
+        <p class="muted why">
+          "To raise a bill, first open other books, or go back to the sample."
+        </p>
+      } else if not calendar.is_at_end {
+        <p class="muted why">
+          "You're looking at the past, where no bill can be raised. "
+          <button class="link" on.click={calendar.go_to_end()}>"Show the latest month"</button>
+        </p>
+      }
     </header>
     <div class="stages">
       <Aged stage={:unbilled} waiting={@unbilled}/>
@@ -53,7 +65,7 @@ view Aged(stage: Stage, waiting: [Waiting]) {
     choose(none)
   }
 
-  <div id={stage.name} class={stage.color} tabindex="-1">
+  <div id={stage.name} class={stage.color}>
     <h3>{stage.title} " " <span>{money(@amounts.sum())}</span></h3>
     <div class="bands" role="group" aria-label="{stage.title} by age">
       for i, band in Band.all key i {
@@ -102,7 +114,7 @@ fn columns(stage: Stage) -> List<Column> {
   ]
 
   match stage {
-    :unbilled => shared
+    :unbilled => shared + [data_table.actions_column("Bill")]
     :unpaid => [column("bill", "Bill", sortable: false)] + shared
   }
 }
@@ -120,6 +132,14 @@ view Cell(row: Waiting, field: Str) {
         {number}
       </button>
     }
+    "actions" => <button
+      class="small"
+      aria-label="Bill {row.matter.client}: {row.matter.title}, led by {row.matter.partner}"
+      disabled={not @can_bill}
+      on.click={dashboard.open_draft(row.matter)}
+    >
+      "Bill"
+    </button>
     else => <span class="matter">
       "{row.matter.client} "
       <small class="muted">"{row.matter.title} · {row.matter.partner}"</small>

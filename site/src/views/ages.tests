@@ -8,7 +8,9 @@ import ../waiting_firm { waiting_firm }
 with test_tabs
 
 // Each listed matter, with its age and its amount.
-fn matters(tab: BrowserTab) -> List<Text> { table_rows(tab, "unbilled") }
+fn matters(tab: BrowserTab) -> List<Text> {
+  table_rows(tab, "unbilled").map(row => row.replace(" | Bill", ""))
+}
 
 const both: List<Text> = ["Acme Lease · Pat | 91 | $1,000.00", "Bolt Lease · Quinn | 60 | $500.00"]
 

@@ -39,7 +39,8 @@ pub view BillDialog(bill: Bill, on.close) {
           <Icon name={icons.undo_2}/>"Undo"
         </button>
       }
-      <button class="ghost icon" aria-label="Close" on.click={on.close()}>
+      // A bill opens as it's raised, and a second press of Enter mustn't land on Undo.
+      <button class="ghost icon" aria-label="Close" autofocus={@is_raised} on.click={on.close()}>
         <Icon name={icons.x}/>
       </button>
     </header>

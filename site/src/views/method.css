@@ -1,6 +1,6 @@
 .method {
   display: grid;
-  grid-template-columns: repeat(auto-fit, minmax(16rem, 1fr));
+  grid-template-columns: repeat(auto-fit, minmax(min(20rem, 100%), 1fr));
   gap: 1.25rem 3rem;
   padding: 1.25rem 1.2rem 0;
 }

@@ -2,7 +2,7 @@
 import ../rules/events { Action, largest_cut, total_owed }
 import ../rules/figures { money }
 import ../rules/trails { Trail }
-import ../rules/trials { Preview, partners }
+import ../rules/trials { Preview }
 import ../state/library
 
 pub table Kind | label: Str    | hint: Str {
@@ -22,8 +22,6 @@ pub fn Answers.action(self) -> Action {
     :write_off => :write_off(@approver)
   }
 }
-
-live approvers = partners(library.books)
 
 pub view TrialForm(edit answers: Answers, lines: [Trail], preview: Preview, on.add) {
   live owed = total_owed(lines)
@@ -51,7 +49,7 @@ pub view TrialForm(edit answers: Answers, lines: [Trail], preview: Preview, on.a
       <label>
         "Approved by"
         <select value={edit @answers.approver}>
-          for name in @approvers { <option value={name}>{name}</option> }
+          for name in library.approvers { <option value={name}>{name}</option> }
         </select>
       </label>
     }
