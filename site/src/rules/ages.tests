@@ -4,8 +4,6 @@ import ../sheet/reading { read_books }
 import ../waiting_firm { waiting_firm }
 import ./helpers { day }
 
-fn bands(money: [Waiting]) -> List<Int> { Band.all.map(band => Int(band.amount(money))) }
-
 fn listed(money: [Waiting], band: Band? = none) -> List<(Text, Int, Int)> {
   rows(money, band).map(row => (row.bill else row.matter.client, Int(row.cents), row.days))
 }
@@ -18,18 +16,18 @@ fn outstanding(books: Books, date: Date) -> (List<Waiting>, List<Waiting>) {
 
 test "work ages from its own date, and a balance from its bill's, even after a payment" {
   (unbilled, unpaid) = outstanding(read_books(waiting_firm), day("2026-06-30"))
-  expect bands(unbilled) == [400_00, 800_00, 200_00, 100_00]
+  expect by_band(unbilled) == [400_00, 800_00, 200_00, 100_00]
   expect listed(unbilled) == [("Acme", 1000_00, 91), ("Bolt", 500_00, 60)]
   expect listed(unbilled, band: :up_to_60) == [("Bolt", 500_00, 60), ("Acme", 300_00, 31)]
-  expect bands(unpaid) == [0, 0, 400_00, 0]
+  expect by_band(unpaid) == [0, 0, 400_00, 0]
   expect listed(unpaid) == [("B1", 400_00, 61)]
   expect listed(unpaid, band: :over_90).is_empty()
 }
 
 test "the sample's ages at the year's end" {
   (unbilled, unpaid) = outstanding(sample_books(), day("2026-12-31"))
-  expect bands(unbilled) == [316_597_00, 162_841_00, 22_870_50, 78_421_50]
-  expect bands(unpaid) == [130_278_71, 94_354_88, 79_547_07, 10_735_25]
+  expect by_band(unbilled) == [316_597_00, 162_841_00, 22_870_50, 78_421_50]
+  expect by_band(unpaid) == [130_278_71, 94_354_88, 79_547_07, 10_735_25]
   expect listed(unbilled)[0] == ("Lumen Studios", 142_238_00, 183)
   expect listed(unpaid)[0] == ("B-069", 7_020_08, 116)
 }
@@ -86,6 +84,6 @@ test "the bands agree with a plain account of each entry and bill" (firm: Firm, 
   }
 
   (work, balances) = outstanding(books, date)
-  expect bands(work) == unbilled and bands(balances) == unpaid
+  expect by_band(work) == unbilled and by_band(balances) == unpaid
   expect (rows(work, none) + rows(balances, none)).all(row => row.cents > 0)
 }

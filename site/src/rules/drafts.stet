@@ -95,6 +95,18 @@ pub fn Draft.update(edit self, books: Books) { @work = unbilled_on(books, @matte
 pub type Verdict = outdated(has_work_left: Bool) | refused(Obstacle) | ready(Raised)
 
 pub fn Draft.verdict(self, books: Books, issued: Date) -> Verdict {
+  // What's offered is just the ticked work, on the terms that were chosen, and the books will take
+  // it.
+  claim if result is :ready(bill) {
+    @work == books.unbilled.filter(entry => entry.matter == @matter)
+      and bill.entries == @work.filter(entry => not @held_back.has(entry.id)).map(entry => entry.id)
+      and bill.terms.issued == issued
+      and bill.terms.agreed_by == @agreed_by
+      and (bill.terms.basis == :hourly) == (@pricing == :hourly)
+      and bill.events.is_empty()
+      and raising.can_raise(books, bill.terms, bill.entries)
+  }
+
   waiting = unbilled_on(books, @matter)
   if waiting != @work { return :outdated(not waiting.is_empty()) }
   terms = @terms(issued) else return :refused(:bad_fee)

@@ -37,6 +37,29 @@ pub fn Saved.applied_to(self, books: Books) -> Changed {
 
 spec fn Saved.copies_of(self, trial: Trial) -> Int { @trials.count(it => it == trial) }
 
+// Only the bill at that place changes. Undo takes its last change, or else the bill itself.
+spec fn has_right_bills(was: [Raised], now: [Raised], request: Request) -> Bool {
+  match request {
+    :add(_) | :undo_last(_) => now == was
+    :raise(bill) => now == was + [bill]
+    :add_to_raised(at, event) => has_only_new_events(was, now, at, was[at].events + [event])
+    :undo_on_raised(at) => if was[at].events.is_empty() {
+      now == was[..at] + was[at + 1..]
+    } else {
+      has_only_new_events(was, now, at, was[at].events[..was[at].events.size - 1])
+    }
+    :undo_all | :open(_) => now.is_empty()
+  }
+}
+
+spec fn has_only_new_events(was: [Raised], now: [Raised], at: Int, events: [Event]) -> Bool {
+  now.size == was.size and every i, bill in was {
+    now[i].terms == bill.terms
+      and now[i].entries == bill.entries
+      and now[i].events == if i == at { events } else { bill.events[..] }
+  }
+}
+
 spec fn is_granted(was: Saved, now: Saved, request: Request) -> Bool {
   now.sheet == (if request is :open(sheet) { sheet } else { was.sheet }) and match request {
     :add(trial) => now.trials == was.trials + [trial]
@@ -54,6 +77,7 @@ spec fn is_granted(was: Saved, now: Saved, request: Request) -> Bool {
 pub fn Saved.grant(edit self, request: Request, seen: Saved) fails Outdated {
   claim if old self == seen { succeeds }
   claim if fails { self == old self } else { is_granted(old self, self, request) }
+  claim if succeeds { has_right_bills(old @raised, @raised, request) }
 
   // Nobody loses a sheet or a change that the reader hadn't seen.
   claim @sheet == old @sheet or old @sheet == seen.sheet
@@ -61,8 +85,12 @@ pub fn Saved.grant(edit self, request: Request, seen: Saved) fails Outdated {
     (old self).copies_of(trial) - @copies_of(trial) <= seen.copies_of(trial)
   }
 
+  claim every bill in old @raised { @raised.has(bill) or seen.raised.has(bill) }
+
   // A change only goes on the books that it was made for.
-  claim if succeeds and request is :add(_) { @sheet == seen.sheet }
+  claim if succeeds and request is :add(_) | :raise(_) | :add_to_raised(_, _) {
+    @sheet == seen.sheet and old @raised == seen.raised
+  }
 
   if self != seen { fail Outdated {} }
   match request {

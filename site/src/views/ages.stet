@@ -1,6 +1,6 @@
 // Outstanding money by age. Each band is a button that narrows its own list, and nothing else.
 import extra/data_table { Column, Query, column }
-import ../rules/ages { Band, Waiting, rows, unbilled_work, unpaid_balances }
+import ../rules/ages { Band, Waiting, by_band, rows, unbilled_work, unpaid_balances }
 import ../rules/figures { money, percent_of }
 import ../state/calendar
 import ../state/dashboard
@@ -48,7 +48,7 @@ pub view Ages() {
 view Aged(stage: Stage, waiting: [Waiting]) {
   var chosen: Band? = none
   var query = first_page
-  live amounts = Band.all.map(band => band.amount(waiting))
+  live amounts = by_band(waiting)
   live listed = rows(waiting, @chosen)
   live table =
     data_table.table(@listed, row => id_of(row), columns(stage), @query, on.query: @query = value)
