@@ -45,7 +45,8 @@ It's written in Stet, whose pages are experimental. It has only been tried in Ch
   but it needn't even out: after 100 cuts of 9¢, a first entry that's a tenth of its bill can have
   borne none of its 90¢.
 - Unbilled time is in that order too, and bills go by date and then number. That's the order of the
-  download. The order of billed work decides between leads that tie.
+  download, and it decides between leads or rows that tie. In an earlier month, work that hadn't yet
+  been billed goes with the unbilled time, so a later bill can't reorder it.
 - Discounts and overruns count as approved by the partner who agreed the rates or the fee.
 - The partner chart goes by who is in charge of the matter, who needn't be the one who approved a
   cut.

@@ -18,13 +18,17 @@ pub spec fn Books.has_billed(self, entry: Entry, day: Date) -> Bool {
 pub fn Books.trails(self, day: Date) -> List<Trail> {
   // Each entry that had been recorded by then is there, and only once.
   spec recorded = @unbilled + @bills.flat_map(bill => bill.entries)
-  claim result.map(trail => trail.entry) == recorded.filter(entry => entry.date <= day)
+  claim is_permutation(
+    result.map(trail => trail.entry),
+    recorded.filter(entry => entry.date <= day),
+  )
 
   // Nobody is shown as having lost anything on work that hadn't been billed by then.
   claim every trail in result { trail.flow.lost.sum() == 0 or @has_billed(trail.entry, day) }
 
   // The trails are those that each bill's own claims are about.
-  claim result == unbilled_trails(@unbilled, day) + @bills.flat_map(bill => bill.trails(day))
+  claim result
+    == unbilled_first(unbilled_trails(@unbilled, day) + @bills.flat_map(bill => bill.trails(day)))
 
   // The firm's cash is the payments that had arrived by then.
   claim result.sum(trail => trail.flow.cash) == @bills.sum(bill => audit.paid(bill.events_by(day)))
@@ -39,7 +43,17 @@ pub fn Books.trails(self, day: Date) -> List<Trail> {
     found.append(bill.trails(day))
   }
 
-  found
+  unbilled_first(found)
+}
+
+// This order decides between leads and rows that tie. So work that was still unbilled goes by date
+// and id, whichever bill it's been put on since, or else raising a bill would alter earlier months.
+fn unbilled_first(trails: [Trail]) -> List<Trail> {
+  claim is_permutation(result, trails)
+
+  waiting = trails.filter(trail => trail.bill is none)
+  waiting.sorted_by(trail => (trail.entry.date, trail.entry.id[..]))
+    + trails.filter(trail => trail.bill is not none)
 }
 
 pub fn Books.record(edit self, number: Str, event: Event) fails Refusal {

@@ -16,12 +16,9 @@ pub data Finding { key kind: LossKind, choice: Choice, of_loss: F64, of_work: F6
 fn Finding.excess(self) -> F64 { @of_loss - @of_work }
 
 pub fn findings(trails: [Trail]) -> List<Finding> {
-  // Of leads that tie, the first is kept. Unbilled work has no say in that, or else billing it
-  // would move it in the books, and so change what an earlier month showed.
-  billed = trails.filter(trail => trail.bill is not none)
-  whole = total(billed)
+  whole = total(trails)
   groups = searched.flat_map(
-    dimension => by_group(billed, dimension)
+    dimension => by_group(trails, dimension)
       .map((name, work) => (Choice { dimension, name }, total(work)))
   )
 

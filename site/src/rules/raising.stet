@@ -82,6 +82,7 @@ pub spec fn recorded(books: Books) -> [Entry] {
   books.unbilled + books.bills.flat_map(bill => bill.entries)
 }
 
+// These are what `Books.trails` puts in order.
 spec fn standing(books: Books, day: Date) -> [Trail] {
   unbilled_trails(books.unbilled, day) + books.bills.flat_map(bill => bill.trails(day))
 }

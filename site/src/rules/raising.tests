@@ -69,9 +69,7 @@ test "any raised bill leaves earlier days as they were, and comes back from the 
   expect read_books(write_books(now)) == now
   for days in [0, 2, 3, 34] {
     date = after(day("2025-12-27"), days)
-    (before, since) = (was.trails(date), now.trails(date))
-    expect since.sorted_by(it => it.entry.id) == before.sorted_by(it => it.entry.id)
-    expect findings(since) == findings(before)
+    expect now.trails(date) == was.trails(date)
   }
 }
 

@@ -91,6 +91,25 @@ test "an hourly bill opens once it's raised, and leaves out what was held back" 
   expect bands(tab, "unpaid") == "$0.00 $800.00 $0.00 $0.00"
 }
 
+// All that the panels show as of May's end, with the ledger listing time entries.
+fn may(tab: BrowserTab) -> List<Text> {
+  tab.type("As of", "2")
+  tab.click("Time entries")
+  tab.texts(css(".reconciliation, .panel"))
+}
+
+test "an earlier month reads just as it did, down to the order of rows that tie" {
+  set_time_limit(120s)
+  tab = open_sheet(waiting_firm)
+  before = may(tab)
+  tab.click("Show the latest month")
+  tab.click(bill_acme)
+  tab.click("Bill T4, Bo")
+  tab.click("Raise the bill")
+  tab.click("Close")
+  expect may(tab) == before
+}
+
 test "a fixed fee previews its gains or overruns, which go under whoever agreed it" {
   set_time_limit(120s)
   tab = open_draft()
