@@ -118,20 +118,27 @@ returns.
 | What's owed on a bill is its price, less its cuts, payments and write-offs. | audit, bills |
 | A cut or a write-off is under the partner who approved it, and a discount or an overrun is under whoever agreed the bill's terms. | audit, bills |
 | An event is accepted just if its bill exists, it's in order of date, and that much is owed on the bill. An entry cut also has to be within what's owed and paid on its entry. An event goes on that bill alone, and one that's refused changes nothing. | events, bills, books |
-| A change that you try is offered just if the bill would accept it, and its shares add up. An entry cut's are all on its entry. Your changes only add events to the books, each as you made it and on its own bill. | trials |
+| A change that you try is offered just if the bill would accept it, and its shares add up. An entry cut's are all on its entry. Your changes to the books' own bills only add events, each as you made it and on its own bill. | trials |
+| Under any filter, the bands add up to what's unbilled and what's unpaid, to the cent. Unbilled work is at its standard value, in the band for its entry's date, and a balance is in the band for its bill's date. | ages |
+| A listed matter or bill has all of its own money, or just the chosen band's, and the age of the oldest. The rows add up, none is for zero, and they go by age and then amount. | ages |
+| A bill is raised just if its number is new and not empty, its fee is within the limit, and it has work, all unbilled, on one matter and no later than the bill. It takes just that work, on the terms that were given, and one that's refused changes nothing. | raising |
+| Raising a bill drops no entry and repeats none, and changes no other bill and no day's cash. Before the bill's date, each entry's figures are as they were. | raising |
+| Each saved bill is in the books or is reported as left out. Either way no entry is dropped or repeated, the books' own bills are untouched, and a raised bill has no changes but those saved with its terms. | raising |
+| A draft is only offered if the books would take it, and the matter's unbilled work is what you were shown. It has just the ticked entries. | drafts |
 | A filter picks the work that matches one of its choices in each chart that has any. | filters |
 | Each person's row has the losses on their own work, or those that they approved. Either way, the rows add up to all that was lost on that work, at each step. | totals, people |
 | The waterfall has every step, at its own amount, and its bars join up from the first to the last. | steps |
 | A chart's bar or a month's stack measures just its own work, and together they leave none out. | breakdowns, focus, months |
 | A row of the ledger or of a bill's table has its own work's amounts. The ledger leaves out no bill or entry that the filter picks, unless it has none of the money for a chosen step or approver. | ledger, statement |
-| Adding a change, undoing, or opening other books does just that, unless the books have altered since you saw them. It never loses a change or a sheet that you hadn't seen, or puts a change on other books. | saved |
+| Adding a change, raising a bill, undoing, or opening other books does just that, unless the books have altered since you saw them. Undo on a raised bill takes its last change, or else the bill. None of these loses a change, a bill or a sheet that you hadn't seen, or puts a change on other books. | saved |
 
-It's also proved, in app.stet, that the page only discards all of your changes, alone or with their
-books, after a dialog has been answered yes. That relies on Stet's experimental model of pages.
+It's also proved, in app.stet, that the page only discards all of your changes and raised bills, alone
+or with their books, after a dialog has been answered yes. That relies on Stet's experimental model
+of pages.
 
 The proofs begin with books that have been read, and end with the values that a view is given. These
-are **only tested**, mostly against six entries that are worked out by hand in
-site/src/small_firm.tests:
+are **only tested**, mostly against a few entries that are worked out by hand in
+site/src/small_firm.tests and waiting_firm.tests:
 
 - reading and writing CSV, including who agreed a bill's terms, that no two entries or bills have
   the same number, which cells aren't used, and that reordered rows give the same books. These are
@@ -143,12 +150,19 @@ site/src/small_firm.tests:
   including the sizes of bars, and how money is written;
 - the percentages, the leads, adding a bar's parts into its label, the order of bars and rows, a
   bill's history, and each entry's share in the preview of anything but an entry cut;
-- that a saved change which still fits is counted, and not set aside;
+- that a saved change or bill which still fits is counted, and not set aside, and that a change or
+  an undo is sent to the bill that's open;
+- a draft's suggested number, how its number and fee are read, its preview, that a good draft is
+  never refused, and that no bill can be raised in the past;
+- that a raised bill makes the same books as that bill in a sheet, and as its download, and leaves
+  the order of an earlier month's rows alone. The last two are also tried on generated books;
+- the order of listed matters or bills that tie on both age and amount;
 - keeping things in the browser, and that each button passes on the books as you saw them when you
   pressed it, with two tabs open at once.
 
-Two things are **checked at run time**, and stop the code instead of giving a wrong figure: that no
-sum overflows, and that a bill's events still fit each time that they're replayed.
+Three things are **checked at run time**, and stop the code instead of giving a wrong figure: that no
+sum overflows, that a bill's events still fit each time that they're replayed, and that the bill for
+a balance that's being aged is in the books.
 
 ## Your own books
 
@@ -182,8 +196,10 @@ sample/ makes up the firm, sheet/ reads and writes CSV, state/ has what's saved 
 views/ draws it.
 
 The tables, dialogs, tabs, tooltips, toasts, avatars, icons and file button are Stet's own parts.
-There's none for charts, so those are HTML buttons. Two parts that might have fitted were left:
+There's none for charts, so those are HTML buttons. Three parts that might have fitted were left:
 
 - `MultiSelect`, because filters are chosen on the charts, and the chips only show and remove them.
 - extra/undo, because its history is one in-memory list of whole copies, and here undo is for one
   bill, and has to outlast a reload.
+- The tables' own row selection, because it starts empty and its header's box covers only one page.
+  A draft starts with every entry ticked, and ticks or unticks every page at once.
