@@ -2,7 +2,7 @@
 import time { Date, YearMonth }
 import ./audit
 import ./bills { Bill, unbilled_trails }
-import ./entries { Entry }
+import ./entries { Entry, is_in_order }
 import ./events { Event, Refusal }
 import ./trails { Trail }
 
@@ -12,6 +12,14 @@ pub fn Books.entries(self) -> List<Entry> { @unbilled + @bills.flat_map(bill => 
 
 pub spec fn Books.has_billed(self, entry: Entry, day: Date) -> Bool {
   any bill in @bills { bill.terms.issued <= day and bill.entries.has(entry) }
+}
+
+// The unbilled work leads, by date and id, and the billed work follows in the order that it had.
+spec fn is_unbilled_first(now: [Trail], was: [Trail]) -> Bool {
+  count = was.count(trail => trail.bill is none)
+  count <= now.size
+    and is_in_order(now[..count].map(trail => trail.entry))
+    and now[count..] == was.filter(trail => trail.bill is not none)
 }
 
 // Where all of the work stood at the end of `day`.
@@ -27,14 +35,15 @@ pub fn Books.trails(self, day: Date) -> List<Trail> {
   claim every trail in result { trail.flow.lost.sum() == 0 or @has_billed(trail.entry, day) }
 
   // The trails are those that each bill's own claims are about.
-  claim result
-    == unbilled_first(unbilled_trails(@unbilled, day) + @bills.flat_map(bill => bill.trails(day)))
+  spec parts = unbilled_trails(@unbilled, day) + @bills.flat_map(bill => bill.trails(day))
+  claim is_permutation(result, parts) and is_unbilled_first(result, parts)
 
   // The firm's cash is the payments that had arrived by then.
   claim result.sum(trail => trail.flow.cash) == @bills.sum(bill => audit.paid(bill.events_by(day)))
 
   var found = unbilled_trails(@unbilled, day)
   for at, bill in @bills {
+    invariant found == unbilled_trails(@unbilled, day) + @bills[..at].flat_map(it => it.trails(day))
     invariant found.map(trail => trail.entry)
       == (@unbilled + @bills[..at].flat_map(it => it.entries)).filter(entry => entry.date <= day)
     invariant found.sum(trail => trail.flow.cash)
@@ -43,13 +52,14 @@ pub fn Books.trails(self, day: Date) -> List<Trail> {
     found.append(bill.trails(day))
   }
 
+  prove found == parts
   unbilled_first(found)
 }
 
 // This order decides between leads and rows that tie. So work that was still unbilled goes by date
 // and id, whichever bill it's been put on since, or else raising a bill would alter earlier months.
 fn unbilled_first(trails: [Trail]) -> List<Trail> {
-  claim is_permutation(result, trails)
+  claim is_permutation(result, trails) and is_unbilled_first(result, trails)
 
   waiting = trails.filter(trail => trail.bill is none)
   waiting.sorted_by(trail => (trail.entry.date, trail.entry.id[..]))
