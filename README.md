@@ -10,6 +10,14 @@ It's written in Stet, whose pages are experimental. It has only been tried in Ch
     stet prove --thorough             # proves the claims
     stet test --thorough --scripts    # runs the tests, some of them in Chromium
 
+## A question for the owner
+
+**Should "Write off over 90 days" also give up on old unbilled work?** It was asked to clear a client
+out of both *Over 90 days* bands, but SPEC.md says that unbilled work is never counted as lost. That
+rule was kept, so the button writes off unpaid bills only. Old unbilled work stays in its band, and
+the page says how much. In the sample that's $77,563.50 for Lumen Studios and $858.00 for Vantage
+Retail. To give up on such work today, bill it, and write it off on that bill.
+
 ## Using it
 
 - **Choose a step of the waterfall** to chart it by client, partner, task and seniority.
@@ -24,6 +32,8 @@ It's written in Stet, whose pages are experimental. It has only been tried in Ch
   matter or by bill. Choose a band to narrow its list, and again to clear that.
 - **Bill a matter** from that list, in the latest month. Hold back any entries, choose the terms,
   check the preview, and raise the bill. It counts as one of your changes.
+- **Write off a client's old bills** in one go. Choose one client, press *Write off over 90 days* in
+  that panel, check the list, and choose who approves.
 - **Download the books** as CSV, change them in a spreadsheet, and open them again.
 
 ## Choices and limits
@@ -98,6 +108,25 @@ It's written in Stet, whose pages are experimental. It has only been tried in Ch
 - A saved bill that no longer fits is left out whole, with the changes made on it, and the page says
   so. That's when its number is taken, or its entries aren't all unbilled, on one matter, and no later
   than the bill. It stays saved until you undo all, and counts again if it comes to fit.
+
+### Writing off over 90 days
+
+- It needs exactly one chosen client, and can be used wherever a change can be added. If it can't be
+  used, or there's nothing to write off, the panel says why.
+- It takes all that's owed on each of that client's bills that's over 90 days old, on all of its
+  matters, whatever the other filters or the band. Younger bills are untouched.
+- Unbilled work is never written off, however old, since it's never counted as lost. The panel and the
+  question say how much of it is over 90 days old and will stay.
+- The question lists the bills in the panel's order, with the total, and all that the client will still
+  have outstanding, billed or not. One approver is chosen for them all, starting with the partner in
+  charge of the first. Cancelling changes nothing.
+- Each write-off is an ordinary one, counts as one of your changes, and is undone on its own bill. No
+  amount can be over a billion dollars, so a larger balance takes a write-off for each billion or part
+  of one.
+- They're saved together, or not at all. If another tab has altered the books since the question was
+  asked, nothing is written off, and the page says so.
+- Losses rise, and outstanding money falls, by just the total that you confirmed. No cash, other client
+  or earlier month changes.
 
 ## The rules, and how they're checked
 
