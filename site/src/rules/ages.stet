@@ -32,7 +32,7 @@ pub data Waiting { matter: Matter, bill: Text?, days: Int, cents: Cents }
 
 pub Waiting is fields.Fields
 
-fn days_between(from: Date, to: Date) -> Int { Int(to.day_number()) - from.day_number() }
+pub fn days_between(from: Date, to: Date) -> Int { Int(to.day_number()) - from.day_number() }
 
 spec fn age(from: Date, day: Date) -> Int { day.day_number() - from.day_number() }
 
@@ -178,7 +178,7 @@ fn row_of(group: [Waiting]) -> Waiting {
   Waiting { ..oldest, cents: group.sum(it => it.cents) }
 }
 
-fn oldest_first(unsorted: [Waiting]) -> List<Waiting> {
+pub fn oldest_first(unsorted: [Waiting]) -> List<Waiting> {
   claim is_permutation(result, unsorted) and is_oldest_first(result)
 
   unsorted.sorted_by(row => {

@@ -10,6 +10,8 @@ import ./trails { Trail }
 
 part proofs/trials
 
+pub const added_by_you = "Added by you"
+
 pub data Trial is Json { bill: Text, event: Event }
 
 pub data Amended { books: Books, misfits: Int = 0 }
@@ -82,7 +84,7 @@ pub fn preview(bill: Bill, date: Date, action: Action, amount: Str) -> Preview {
   cents = read_hundredths(amount) else return :refused("Write an amount such as 1,250.50.")
   if cents == 0 { return :refused("The amount has to be more than zero.") }
 
-  event = Event { date, action, cents, note: "Added by you" }
+  event = Event { date, action, cents, note: added_by_you }
   var changed = copy bill
   changed.record(event) catch refusal { return :refused("That won't fit: {refusal.reason()}.") }
   (was, now) = (bill.trails(date), changed.trails(date))
