@@ -21,6 +21,7 @@ import ./views/waterfall { Waterfall }
 // No handler discards all of a reader's changes without asking, by itself or with their books.
 claim before library.save(request, seen) {
   request is :add(_) | :undo_last(_) | :raise(_) | :add_to_raised(_, _) | :undo_on_raised(_)
+    or request is :add_all(_, _)
     or (seen.trials.is_empty() and seen.raised.is_empty())
     or dialog.confirm returned true
 }

@@ -10,9 +10,11 @@ pub data Sheet is Json { name: Text, text: Text }
 // `trials` are the changes to the sheet's own bills, or to the sample's.
 pub data Saved is Json { sheet: Sheet? = none, trials: List<Trial> = [], raised: List<Raised> = [] }
 
-// A raised bill is known by its place in the list. To open none is to go back to the sample.
+// A raised bill is known by its place in the list, and `places` has those by number. To open none
+// is to go back to the sample.
 pub type Request =
   | add(Trial)
+  | add_all(trials: List<Trial>, places: Map<Text, Int>)
   | undo_last(bill: Text)
   | raise(Raised)
   | add_to_raised(place: Int, event: Event)
@@ -37,10 +39,11 @@ pub fn Saved.applied_to(self, books: Books) -> Changed {
 
 spec fn Saved.copies_of(self, trial: Trial) -> Int { @trials.count(it => it == trial) }
 
-// Only the bill at that place changes. Undo takes its last change, or else the bill itself.
+// Only a bill at a given place changes. Undo takes its last change, or else the bill itself.
 spec fn has_right_bills(was: [Raised], now: [Raised], request: Request) -> Bool {
   match request {
     :add(_) | :undo_last(_) => now == was
+    :add_all(trials, places) => has_own_events(was, now, trials, places)
     :raise(bill) => now == was + [bill]
     :add_to_raised(at, event) => has_only_new_events(was, now, at, was[at].events + [event])
     :undo_on_raised(at) => if was[at].events.is_empty() {
@@ -60,9 +63,25 @@ spec fn has_only_new_events(was: [Raised], now: [Raised], at: Int, events: [Even
   }
 }
 
+spec fn has_own_events(
+  was: [Raised],
+  now: [Raised],
+  trials: [Trial],
+  places: Map<Text, Int>,
+) -> Bool {
+  now.size == was.size and every i, bill in was {
+    own = trials.filter(trial => places.get(trial.bill) == i)
+    now[i].terms == bill.terms
+      and now[i].entries == bill.entries
+      and now[i].events == bill.events + own.map(trial => trial.event)
+  }
+}
+
 spec fn is_granted(was: Saved, now: Saved, request: Request) -> Bool {
   now.sheet == (if request is :open(sheet) { sheet } else { was.sheet }) and match request {
     :add(trial) => now.trials == was.trials + [trial]
+    :add_all(trials, places) =>
+      now.trials == was.trials + trials.filter(trial => not places.has(trial.bill))
     :undo_last(bill) => if was.trials.find_last_where(trial => trial.bill == bill) is some(at) {
       now.trials == was.trials[..at] + was.trials[at + 1..]
     } else {
@@ -88,13 +107,20 @@ pub fn Saved.grant(edit self, request: Request, seen: Saved) fails Outdated {
   claim every bill in old @raised { @raised.has(bill) or seen.raised.has(bill) }
 
   // A change only goes on the books that it was made for.
-  claim if succeeds and request is :add(_) | :raise(_) | :add_to_raised(_, _) {
+  claim if succeeds and request is :add(_) | :add_all(_, _) | :raise(_) | :add_to_raised(_, _) {
     @sheet == seen.sheet and old @raised == seen.raised
   }
 
   if self != seen { fail Outdated {} }
   match request {
     :add(trial) => @trials.push(trial)
+    :add_all(trials, places) => for trial in trials {
+      if places.get(trial.bill) is some(place) {
+        @raised[place].events.push(trial.event)
+      } else {
+        @trials.push(trial)
+      }
+    }
     :undo_last(bill) => if @trials.find_last_where(trial => trial.bill == bill) is some(at) {
       _ = @trials.remove(at)
     }
