@@ -10,13 +10,18 @@ It's written in Stet, whose pages are experimental. It has only been tried in Ch
     stet prove --thorough             # proves the claims
     stet test --thorough --scripts    # runs the tests, some of them in Chromium
 
-## A question for the owner
+## Questions for the owner
 
 **Should "Write off over 90 days" also give up on old unbilled work?** It was asked to clear a client
 out of both *Over 90 days* bands, but SPEC.md says that unbilled work is never counted as lost. That
 rule was kept, so the button writes off unpaid bills only. Old unbilled work stays in its band, and
 the page says how much. In the sample that's $77,563.50 for Lumen Studios and $858.00 for Vantage
 Retail. To give up on such work today, bill it, and write it off on that bill.
+
+**Should the slider stop at a month in which nothing happened?** It never has, and still doesn't. The
+books in the write-off ticket have no record in May, so their slider goes from April to June, though
+two cases speak of May. Those are tested at April's end, at May 31 in the rules, and on the page with a
+payment added in May.
 
 ## Using it
 
@@ -25,7 +30,8 @@ Retail. To give up on such work today, bill it, and write it off on that bill.
   choices in one chart widen the filter. A chart keeps its own other bars, faded, for comparison.
 - **Flip the switch** to see each loss under who did the work, or under who approved it. Choose a
   partner and flip it back to see whose work they cut.
-- **Replay the year,** or drag the slider to read the books as of any month's end.
+- **Replay the year,** or drag the slider to read the books as of the end of any month in which
+  something happened.
 - **Open a bill** to see where each amount landed. If money is still owed on it, try a cut, a
   payment or a write-off. Your changes are kept in the browser, and can be undone.
 - **See what's getting old.** Unbilled work and unpaid bills are each charted by age, and listed by

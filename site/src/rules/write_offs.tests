@@ -30,6 +30,14 @@ test "a client's bills of 91 days or more are listed, oldest first, on all of it
   expect listed(old_money(read_books(quiet_firm), "acme")).is_empty()
 }
 
+test "the write-offs are lost in June, and May reads as it did" {
+  books = read_books(quiet_firm)
+  now = written_off(books, old_money(books, "Acme"))
+  (may, latest) = (total(now.trails(day("2026-05-31"))), total(now.trails(june)))
+  expect (may.lost.total(), may.outstanding()) == (0, 2300_00)
+  expect (latest.lost.total(), latest.outstanding(), latest.cash) == (900_00, 1100_00, 400_00)
+}
+
 test "a settled bill isn't listed, and bills of one age go by amount and then number" {
   tied = quiet_firm.replace("2026-04-01,B3", "2026-03-31,B3").replace("Research,3,", "Research,6,")
   paid = "{tied}\npayment,2026-06-16,B1,,,,,,,,,,400,"

@@ -31,6 +31,7 @@ pub live books = @changed.books
 pub live approvers = partners(@books)
 pub live misfits = @changed.misfits
 pub live bills_left_out = @changed.raised.left_out
+pub live raised_places = @changed.raised.places
 
 pub fn is_raised(bill: Str) -> Bool { @changed.raised.places.has(bill) }
 

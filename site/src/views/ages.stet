@@ -5,6 +5,7 @@ import ../rules/figures { money, percent_of }
 import ../state/calendar
 import ../state/dashboard
 import ../state/library
+import ./write_off { WriteOff }
 
 table Stage | title: Str      | color: Literal  | nothing: Str {
   unbilled  | "Unbilled work" | "step-unbilled" | "No work here is waiting to be billed."
@@ -38,6 +39,7 @@ pub view Ages() {
         </p>
       }
     </header>
+    <WriteOff/>
     <div class="stages">
       <Aged stage={:unbilled} waiting={@unbilled}/>
       <Aged stage={:unpaid} waiting={@unpaid}/>

@@ -37,5 +37,11 @@ pub view Method() {
         "It's for one matter's unbilled work, hourly or at a fixed fee, and is dated at the end of the books' last month. It changes no recorded value, cash, other bill or earlier month. Undo takes back its changes, and then the bill."
       </p>
     </div>
+    <div>
+      <h2>"Old bills can go in one step"</h2>
+      <p>
+        "With one client chosen, you can write off all that it owes on bills over 90 days old, whatever the other filters. Each is an ordinary write-off, and is undone on its own bill. No cash, other client or earlier month changes. Unbilled work is never written off, however old."
+      </p>
+    </div>
   </footer>
 }
