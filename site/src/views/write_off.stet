@@ -114,12 +114,14 @@ view Confirm(found: OldMoney, approvers: [Text], on.confirm: Text, on.close) {
     on.close={on.close()}
   >
     <hgroup>
-      <h2 id="write-off-title">"Write off old bills for {found.client}?"</h2>
+      <h2 id="write-off-title">
+        "Write off {found.unpaid.size.with_noun("old bill", "old bills")} for {found.client}?"
+      </h2>
       <p>
-        "These are all of its unpaid bills over 90 days old, whatever the other filters or the band. Each write-off will be dated {short_date(found.day)}, and can be undone on its bill."
+        "The list has all of its unpaid bills over 90 days old, whatever the other filters or the band. Each write-off will be dated {short_date(found.day)}, and can be undone on its bill."
       </p>
     </hgroup>
-    <div id="old-bills">
+    <div id="old-bills" class="stack">
       <data_table.Table table={@table} label="Bills to write off" cards={false} class="bills">
         view cell(row, field) {
           match field {

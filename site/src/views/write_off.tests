@@ -219,6 +219,25 @@ test "an old bill that you raised is written off with the others" {
   expect notice(tab) == "You've added 4 changes to these books."
 }
 
+test "a long list has pages, and all of it is counted and written off" {
+  set_time_limit(120s)
+  bills = List.filled_by(
+    99,
+    i => "time,2026-03-02,C{i},U{i},Acme,Lease,Pat,Bo,Associate,Advice,1,100,,\nbill,2026-03-02,C{i},,,,,,,,,,,",
+  )
+  tab = open_acme(sheet: "{quiet_firm}\n{bills.join("\n")}")
+  tab.click(ask)
+  expect tab.is_visible("Write off 101 old bills for Acme?")
+  tab.click(css("#old-bills [aria-label='Next page']"))
+  expect question(tab) == [
+    "B2 | Claim · Quinn | 91 | $500.00",
+    "Total to write off $10,800.00 Still outstanding $400.00",
+    "Pat",
+  ]
+  tab.click(agree)
+  expect notice(tab) == "You've added 101 changes to these books."
+}
+
 test "it works by keyboard on a phone, and a second press of Enter only cancels" {
   set_time_limit(120s)
   tab = open_acme()
