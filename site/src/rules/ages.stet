@@ -34,7 +34,7 @@ pub Waiting is fields.Fields
 
 pub fn days_between(from: Date, to: Date) -> Int { Int(to.day_number()) - from.day_number() }
 
-spec fn age(from: Date, day: Date) -> Int { day.day_number() - from.day_number() }
+pub spec fn age(from: Date, day: Date) -> Int { day.day_number() - from.day_number() }
 
 // Unbilled work ages from each entry's date, at its standard value.
 pub fn unbilled_work(trails: [Trail], day: Date) -> List<Waiting> {
@@ -118,7 +118,7 @@ spec fn is_row_of(row: Waiting, money: [Waiting]) -> Bool {
     and any it in own { it.days == row.days }
 }
 
-spec fn is_oldest_first(list: [Waiting]) -> Bool {
+pub spec fn is_oldest_first(list: [Waiting]) -> Bool {
   every i in 1..list.size {
     (first, second) = (list[i - 1], list[i])
     first.days > second.days or (first.days == second.days and first.cents >= second.cents)

@@ -91,9 +91,18 @@ pub spec fn Bill.accepts(self, event: Event) -> Bool {
     and fits(@settle(event.date), event)
 }
 
+// The same rule for a write-off, from the bill's records alone.
+pub spec fn Bill.has_room_for(self, event: Event) -> Bool {
+  event.action is :write_off(_)
+    and event.date >= @terms.issued
+    and (every earlier in @events { earlier.date <= event.date })
+    and @events.sum(it => it.cents) + event.cents <= audit.price(@entries, @terms)
+}
+
 // An event goes after all the others, so it can't change what an earlier day showed.
 pub fn Bill.record(edit self, event: Event) fails Refusal {
   claim succeeds == (old self).accepts(event)
+  claim if (old self).has_room_for(event) { succeeds }
   claim @terms == old @terms and @entries == old @entries
   claim @events == if fails { old @events } else { old @events + [event] }
 

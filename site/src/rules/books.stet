@@ -69,6 +69,7 @@ fn unbilled_first(trails: [Trail]) -> List<Trail> {
 pub fn Books.record(edit self, number: Str, event: Event) fails Refusal {
   spec target = (old @bills).find_where(bill => bill.terms.number == number)
   claim succeeds == (target is some(at) and (old @bills)[at].accepts(event))
+  claim if target is some(at) and (old @bills)[at].has_room_for(event) { succeeds }
   claim if fails { self == old self }
 
   // The event goes on the end of that bill, and nothing else changes.
