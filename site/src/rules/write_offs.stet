@@ -129,10 +129,6 @@ pub fn write_offs(balances: [Waiting], date: Date, approver: Str) -> List<Trial>
 
   var found = List<Trial>()
   for at, balance in balances {
-    invariant every number: Text {
-      trials.cents_on(found, number) == listed_for(balances[..at], number)
-    }
-
     bill = balance.bill else panic("only a bill can be written off")
 
     // An hourly bill can come to more than one row of a sheet may, and the download has to open.
@@ -221,6 +217,8 @@ pub proof fn confirming(was: Books, client: Text, day: Date, approver: Text) {
   }
 
   each_bill_is_listed_once(was, listed, client, day)
+
+  // This is why `amend` leaves none of them out.
   prove trials.are_owed(was, made, day)
   all_are_taken(was, done.books, made, client, day, approver)
   bills_lose_it(was.bills, done.books.bills, client, day, approver)

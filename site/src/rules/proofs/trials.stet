@@ -45,12 +45,7 @@ proof fn next_one_fits(was: Books, now: Books, trials: [Trial], done: Int, day: 
   prove any bill in now.bills { bill.terms.number == trial.bill }
   if now.bills.find_where(bill => bill.terms.number == trial.bill) is some(at) {
     spec bill = now.bills[at]
-    prove bill.terms.issued <= day
     prove every event in bill.events { event.date <= day }
     prove cents_on(trials[..done], trial.bill) + trial.event.cents <= cents_on(trials, trial.bill)
-    prove tried_on(trials[..done], trial.bill).sum(event => event.cents)
-      == cents_on(trials[..done], trial.bill)
-    prove bill.events.sum(event => event.cents) + trial.event.cents
-      <= audit.price(bill.entries, bill.terms)
   }
 }

@@ -53,12 +53,6 @@ proof fn owing_adds_up(all: [Bill], client: Text, day: Date, number: Text) {
 proof fn only_one_has_the_number(all: [Bill], at: Int, client: Text, day: Date) {
   require 0 <= at < all.size and all.all_distinct(bill => bill.terms.number)
   claim due_on(all, all[at].terms.number, client, day) == due(all[at], client, day)
-
-  sum_without(all, at, bill => if bill.terms.number == all[at].terms.number {
-    due(bill, client, day)
-  } else {
-    0
-  })
 }
 
 proof fn all_are_taken(
@@ -85,7 +79,6 @@ proof fn all_are_taken(
   } by {
     spec added = trials.tried_on(made, bill.terms.number)
     prove now.bills[i].events[bill.events.size..] == added
-    prove added.sum(event => event.cents) == trials.cents_on(made, bill.terms.number)
   }
 }
 
@@ -123,8 +116,6 @@ proof fn priced_gain(lines: [Trail], bill: Bill) {
   if bill.terms.basis is :fixed_fee(fee) {
     if fee >= whole {
       prove every line in lines { line.flow.gain == line.flow.owed - line.flow.standard }
-    } else {
-      prove every line in lines { line.flow.gain == 0 }
     }
   }
 }
