@@ -160,12 +160,14 @@ returns.
 | Raising a bill drops no entry and repeats none, and changes no other bill and no day's cash. Before the bill's date, each entry's figures are as they were. | raising |
 | Each saved bill is in the books or is reported as left out. Either way no entry is dropped or repeated, the books' own bills are untouched, and a raised bill has no changes but those saved with its terms. | raising |
 | A draft is only offered if the books would take it, and the matter's unbilled work is what you were shown. It has just the ticked entries. | drafts |
+| The bills to write off are just the client's that are over 90 days old and still owe, each once, with all that it owes, by age and then amount. No unbilled work is listed. Their total and what's said to be left add up to the client's outstanding money. | write_offs |
+| Added to the books that were asked about, all of those write-offs fit. Each is on that day, under the chosen approver, and at most a billion dollars. Losses rise, and what's owed falls, by just the total. Total cash, unbilled work, other clients' bills and each earlier day's events are unchanged. This takes it that bill numbers differ, and that no event is later than the day. | write_offs, trials |
 | A filter picks the work that matches one of its choices in each chart that has any. | filters |
 | Each person's row has the losses on their own work, or those that they approved. Either way, the rows add up to all that was lost on that work, at each step. | totals, people |
 | The waterfall has every step, at its own amount, and its bars join up from the first to the last. | steps |
 | A chart's bar or a month's stack measures just its own work, and together they leave none out. | breakdowns, focus, months |
 | A row of the ledger or of a bill's table has its own work's amounts. The ledger leaves out no bill or entry that the filter picks, unless it has none of the money for a chosen step or approver. | ledger, statement |
-| Adding a change, raising a bill, undoing, or opening other books does just that, unless the books have altered since you saw them. Undo on a raised bill takes its last change, or else the bill. None of these loses a change, a bill or a sheet that you hadn't seen, or puts a change on other books. | saved |
+| Adding one change or several, raising a bill, undoing, or opening other books does just that, unless the books have altered since you saw them, and then it does nothing. Undo on a raised bill takes its last change, or else the bill. None of these loses a change, a bill or a sheet that you hadn't seen, or puts a change on other books. | saved |
 
 It's also proved, in app.stet, that the page only discards all of your changes and raised bills, alone
 or with their books, after a dialog has been answered yes. That relies on Stet's experimental model
@@ -173,11 +175,12 @@ of pages.
 
 The proofs begin with books that have been read, and end with the values that a view is given. These
 are **only tested**, mostly against a few entries that are worked out by hand in
-site/src/small_firm.tests and waiting_firm.tests:
+site/src/small_firm.tests, waiting_firm.tests and quiet_firm.tests:
 
 - reading and writing CSV, including who agreed a bill's terms, that no two entries or bills have
-  the same number, which cells aren't used, and that reordered rows give the same books. These are
-  also tried on generated books, and on awkward text. Excel is only imitated;
+  the same number, that a bill's work is all on one matter, which cells aren't used, and that
+  reordered rows give the same books. Most of these are also tried on generated books, and on awkward
+  text. Excel is only imitated;
 - which entry gets an odd cent, the most that the page says can be cut, and the cash that a preview
   or a history says is moved. Generated bills are also compared with plain accounts for these;
 - reading an amount that's typed, and which client, partner, task or month an entry is listed under;
@@ -191,13 +194,17 @@ site/src/small_firm.tests and waiting_firm.tests:
   never refused, and that no bill can be raised in the past;
 - that a raised bill makes the same books as that bill in a sheet, and as its download, and leaves
   the order of an earlier month's rows alone. The last two are also tried on generated books;
+- when old bills can be written off, the first approver, how much old unbilled work is said to stay,
+  and that saved write-offs, replayed with your other changes, make the books that the proof is about;
+- that the bills to write off are the panel's own rows, that each entry's cash and earlier figures
+  stay as they were, and that the download opens afterward. These are also tried on generated books;
 - the order of listed matters or bills that tie on both age and amount;
 - keeping things in the browser, and that each button passes on the books as you saw them when you
   pressed it, with two tabs open at once.
 
-Three things are **checked at run time**, and stop the code instead of giving a wrong figure: that no
-sum overflows, that a bill's events still fit each time that they're replayed, and that the bill for
-a balance that's being aged is in the books.
+Four things are **checked at run time**, and stop the code instead of giving a wrong figure: that no
+sum overflows, that a bill's events still fit each time that they're replayed, that the bill for a
+balance that's being aged is in the books, and that what's being written off is on a bill.
 
 ## Your own books
 
