@@ -17,7 +17,7 @@ pub data Trial is Json { bill: Text, event: Event }
 
 pub data Amended { books: Books, misfits: Int = 0 }
 
-pub spec fn is_added_to(was: Books, now: Books) -> Bool {
+spec fn is_added_to(was: Books, now: Books) -> Bool {
   now.unbilled == was.unbilled and now.bills.size == was.bills.size and every i, bill in was.bills {
     now.bills[i].terms == bill.terms
       and now.bills[i].entries == bill.entries

@@ -118,7 +118,7 @@ pub fn write_offs(balances: [Waiting], date: Date, approver: Str) -> List<Trial>
       and any it in balances { it.bill == trial.bill }
   }
 
-  // Each bill's come to just what was listed for it.
+  // Those on each bill come to just what was listed for it.
   claim every number: Text {
     trials.cents_on(result, number) == listed_for(balances, number)
   }
