@@ -136,8 +136,9 @@ payment added in May.
 
 ## The rules, and how they're checked
 
-These are **proved** of the code in site/src/rules, for any books and any day, whenever that code
-returns.
+These are **proved** of the code in site/src/rules, for any books and any day, unless that code stops
+with an error. An *event* is a cut, a payment or a write-off, and a *change* is an event or a bill
+that you add.
 
 | Rule | Where |
 |-|-|
@@ -147,31 +148,37 @@ returns.
 | Each entry that had been recorded by that day is counted once, at its hours times its rate, to the nearest cent. | books, entries |
 | Work that hadn't been billed by that day keeps its standard value, and has lost nothing. | trails, bills, books |
 | A bill's work is priced by its own terms, and then takes each event up to that day, in order, by the three rules below. | bills, pricing |
-| An entry cut's whole loss is on that entry. It changes no other entry's losses, and not the bill's total cash. It frees only as much cash as it's more than was owed there, and each other entry's share of that is within a cent of its exact proportion. If it frees none, no other entry changes. | events, audit |
-| A general cut, a payment, a write-off or a fixed fee is shared in full, and each entry's share is within a cent of its exact proportion. | shares, events, pricing |
+| An entry cut's whole loss is on that entry. It changes no other entry's losses, and not the bill's total cash. If the cut is more than was owed on the entry, the difference moves from its cash to the other entries, and each one's share is within a cent of its exact proportion. Otherwise no other entry changes. | events, audit |
+| A general cut, a payment, a write-off or a fixed fee is shared in full, and each entry's share is within a cent of its exact proportion. That holds for each amount by itself, so odd cents can add up. | shares, events, pricing |
 | A payment becomes cash, and never counts as a loss. The firm's cash is the payments that had arrived. | events, audit, books |
 | What's owed on a bill is its price, less its cuts, payments and write-offs. | audit, bills |
 | A cut or a write-off is under the partner who approved it, and a discount or an overrun is under whoever agreed the bill's terms. | audit, bills |
-| An event is accepted just if its bill exists, it's in order of date, and that much is owed on the bill. An entry cut also has to be within what's owed and paid on its entry. An event goes on that bill alone, and one that's refused changes nothing. | events, bills, books |
-| A change that you try is offered just if the bill would accept it, and its shares add up. An entry cut's are all on its entry. Your changes to the books' own bills only add events, each as you made it and on its own bill. | trials |
+| An event is accepted if its bill exists, it's in order of date, and that much is owed on the bill, and otherwise it's refused. An entry cut also has to be within what's owed and paid on its entry. An event goes on that bill alone, and one that's refused changes nothing. | events, bills, books |
+| You can add an event whenever the bill would accept it, and only then. The shares in its preview add up to it, and an entry cut is shown wholly on its entry. | trials |
+| Your changes to the books' own bills only add events, each as you made it and on its own bill. | trials |
 | Under any filter, the bands add up to what's unbilled and what's unpaid, to the cent. Unbilled work is at its standard value, in the band for its entry's date, and a balance is in the band for its bill's date. | ages |
 | A listed matter or bill has all of its own money, or just the chosen band's, and the age of the oldest. The rows add up, none is for zero, and they go by age and then amount. | ages |
-| A bill is raised just if its number is new and not empty, its fee is within the limit, and it has work, all unbilled, on one matter and no later than the bill. It takes just that work, on the terms that were given, and one that's refused changes nothing. | raising |
+| A bill is raised if its number is new and not empty, its fee is within the limit, and it has work, all unbilled, on one matter and no later than the bill. Otherwise it's refused. It takes just that work, on the terms that were given, and one that's refused changes nothing. | raising |
 | Raising a bill drops no entry and repeats none, and changes no other bill and no day's cash. Before the bill's date, each entry's figures are as they were. | raising |
-| Each saved bill is in the books or is reported as left out. Either way no entry is dropped or repeated, the books' own bills are untouched, and a raised bill has no changes but those saved with its terms. | raising |
+| When the bills that you raised are put back on the books, as after a reload, each is either there or counted as left out. No entry is dropped or repeated, the books' own bills are untouched, and a raised bill has only events that were saved with it. | raising |
 | A draft is only offered if the books would take it, and the matter's unbilled work is what you were shown. It has just the ticked entries. | drafts |
-| The bills to write off are just the client's that are over 90 days old and still owe, each once, with all that it owes, by age and then amount. No unbilled work is listed. Their total and what's said to be left add up to the client's outstanding money. | write_offs |
-| Added to the books that were asked about, all of those write-offs fit. Each is on that day, under the chosen approver, and at most a billion dollars. Losses rise, and what's owed falls, by just the total. Total cash, unbilled work, other clients' bills and each earlier day's events are unchanged. This takes it that bill numbers differ, and that no event is later than the day. | write_offs, trials |
+| The write-off question lists each of the client's unpaid bills that's over 90 days old, and nothing else. Each is there once, with all that's owed on it, by age and then amount. The total and *Still outstanding* add up to the client's outstanding money. | write_offs |
+| Confirming writes off every listed bill, on the day shown and under the chosen approver, in amounts of at most a billion dollars. Losses rise, and what's owed falls, by just the total. Total cash, unbilled work, other clients' bills and earlier days' events don't change. The proof assumes that no two bills share a number, and that no event is later than the day shown. | write_offs, trials |
 | A filter picks the work that matches one of its choices in each chart that has any. | filters |
 | Each person's row has the losses on their own work, or those that they approved. Either way, the rows add up to all that was lost on that work, at each step. | totals, people |
 | The waterfall has every step, at its own amount, and its bars join up from the first to the last. | steps |
 | A chart's bar or a month's stack measures just its own work, and together they leave none out. | breakdowns, focus, months |
 | A row of the ledger or of a bill's table has its own work's amounts. The ledger leaves out no bill or entry that the filter picks, unless it has none of the money for a chosen step or approver. | ledger, statement |
-| Adding one change or several, raising a bill, undoing, or opening other books does just that, unless the books have altered since you saw them, and then it does nothing. Undo on a raised bill takes its last change, or else the bill. None of these loses a change, a bill or a sheet that you hadn't seen, or puts a change on other books. | saved |
+| Adding changes, undoing them or opening other books does just what you asked. Undo on a raised bill takes back its last event, or else the bill. | saved |
+| If the books have altered since you saw them, your request does nothing. So it can't discard a change or a sheet that you hadn't seen, or put a change on other books. | saved |
 
-It's also proved, in app.stet, that the page only discards all of your changes and raised bills, alone
-or with their books, after a dialog has been answered yes. That relies on Stet's experimental model
-of pages.
+The last two rules are about the books that one tab holds. **It isn't proved that a change gets saved,
+or that a tab knows what another has saved.** After a save has failed, both can go wrong with no
+warning: see bugs 1 and 2 in REVIEWS.md.
+
+It's also proved, in app.stet, that *Undo all* and opening other books only discard your changes after
+you've said yes in a dialog. A saved sheet with no changes is replaced without asking. That proof
+relies on Stet's experimental model of pages.
 
 The proofs begin with books that have been read, and end with the values that a view is given. These
 are **only tested**, mostly against a few entries that are worked out by hand in
@@ -188,14 +195,14 @@ site/src/small_firm.tests, waiting_firm.tests and quiet_firm.tests:
   including the sizes of bars, and how money is written;
 - the percentages, the leads, adding a bar's parts into its label, the order of bars and rows, a
   bill's history, and each entry's share in the preview of anything but an entry cut;
-- that a saved change or bill which still fits is counted, and not set aside, and that a change or
-  an undo is sent to the bill that's open;
+- that a saved change which still fits is counted, and not set aside, that a bill you raised comes
+  back with the same entries, and that an event or an undo is sent to the bill that's open;
 - a draft's suggested number, how its number and fee are read, its preview, that a good draft is
   never refused, and that no bill can be raised in the past;
 - that a raised bill makes the same books as that bill in a sheet, and as its download, and leaves
   the order of an earlier month's rows alone. The last two are also tried on generated books;
 - when old bills can be written off, the first approver, how much old unbilled work is said to stay,
-  and that saved write-offs, replayed with your other changes, make the books that the proof is about;
+  and that the write-offs have the same effect once they're saved along with your other changes;
 - that the bills to write off are the panel's own rows, that each entry's cash and earlier figures
   stay as they were, and that the download opens afterward. These are also tried on generated books;
 - the order of listed matters or bills that tie on both age and amount;
