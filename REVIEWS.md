@@ -68,3 +68,61 @@ Each of these looks deliberate, but could hurt a user.
   added no changes to it.
 - **Two tabs that save at the same instant lose a change,** as README.md warns, and neither says so.
   That happened in 10 of 10 tries, with the presses timed by a script.
+
+## 2027-01-09, of 75c7409
+
+This second review looked where the first didn't. I found two smaller bugs, and no wrong figure or
+lost change. They're numbered on from the three above, which I didn't try again, since the code is
+the same. All of this was tried on the built page, in Chromium:
+
+- 500 random choices of filter, step, approver, lead and month in the sample, against a separate
+  model. The waterfall, the bar charts with their labels and percentages, the months, the table of
+  people, the leads and the list of bills all agreed.
+- Sorting the ledger, the people and a bill by each column, searching, and later pages of a bill and
+  a draft.
+- 30 sheets with odd headings, extra cells or other encodings, or doubled or cut short, and 23 awkward
+  bill numbers typed into a draft, and then reloaded and downloaded.
+- Blocked storage, a frozen tab, the Back button, opening a sheet during a replay, and discarding
+  changes and getting them back from the download.
+- Long names on phones, printing and high contrast.
+- 7,360 write-offs at once and a draft of 20,000 entries, at under a second a step. A sheet with
+  30,000 different tasks took up to 8 s a step.
+
+### Bugs
+
+**4. On a phone, one long task name hides every amount in a bill's table.**
+
+- *Input:* In the small sheet, change the task `Research` to `Drafting and negotiating the share
+  purchase agreement`. On a screen 390 pixels wide, open B1, type an amount of 100, and scroll the
+  table sideways.
+- *Right answer:* Each entry's amounts, and its share of the cut, can be brought into view. README.md
+  says "Open a bill to see where each amount landed", and sets no limit on a name.
+- *What it did:* The Entry column stayed in place and covered all the others, however far the table
+  was scrolled. No amount could be seen for either entry. With `L110 Fact Investigation/Development`,
+  at 375 pixels, no amount fitted whole in the strip that was left.
+
+**5. Columns that the page doesn't use can get a good sheet refused.**
+
+- *Input:* Add two columns to the small sheet, both headed `comment`. Or separate its cells with
+  semicolons, and add one last column whose heading is on two lines, as `"Our⏎ref"`.
+- *Right answer:* It opens with $2,400.00 recorded, and lists the cells that were left out. README.md
+  says "Such cells never get a sheet refused".
+- *What it did:* It refused the first with "It isn't valid CSV (two columns have the same name, on
+  line 1)", which doesn't say which name. It refused the second with "an unquoted cell contains a
+  quote, on line 1", though that heading is properly quoted.
+
+### For the owner to decide
+
+- **Books that are kept up to date are aged to a day that hasn't come.** On January 9, one entry of
+  January 4 makes them read as of January 31. A bill of November 1 is then 69 days old, but is listed
+  as 91, and the button offers to write it off. The ticket does say "as the panel ages it".
+- **A 0 in a bill's `amount` loses the whole bill.** It's read as a fixed fee of nothing, so B2's $500
+  is lost with no warning. An export may well write 0 for "no fee".
+- **`1.200` is only questioned between semicolons.** Between tabs, a fee of `1.200` on B2 is read as
+  $1.20, and $498.80 is lost with no warning.
+- **Names that look the same can be two clients.** With a no-break space in one row's `Acme Ltd`, the
+  chart has two bars of that name, and the first one's write-off lists B1 and misses B2.
+- **The ledger's search misses words that it shows.** In the sample, `Unbilled` and `Fixed fee` each
+  give "No results", though 298 entries and 13 bills are marked so. Amounts can't be searched either.
+- **The charts have no bars in high-contrast mode, or when printed without background graphics.** Only
+  their labels are left.
