@@ -53,3 +53,13 @@ pub fn bands(tab: BrowserTab, stage: Str) -> Text { tab.texts(css("#{stage} .ban
 pub fn choose_band(tab: BrowserTab, stage: Str, label: Str) {
   tab.click(css("#{stage} .band .name", text: label))
 }
+
+// Pays an amount on a bill, and leaves the bill open.
+pub fn pay(tab: BrowserTab, bill: Str, amount: Str) {
+  tab.click("Open bill {bill}")
+  tab.type("Try a change", "Payment")
+  tab.type("Amount", amount)
+  tab.click("Add to the bill")
+}
+
+pub fn cash(tab: BrowserTab) -> Text { tab.texts(css(".reconciliation .sum"))[4] }

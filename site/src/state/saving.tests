@@ -1,0 +1,49 @@
+// What the page does when the browser won't keep the books.
+import test_tabs { BrowserTab, css, open_tab }
+import ../pages { cash, choose_bar, choose_file, open_sheet, pay, reconciliation }
+import ../quiet_firm { quiet_firm }
+
+with test_tabs
+
+fn is_warned(tab: BrowserTab) -> Bool { tab.screen().contains(" saved") }
+
+fn dismiss_all(tab: BrowserTab) {
+  if tab.count(css("button", text: "Dismiss")) > 0 { tab.click("Dismiss") }
+}
+
+test "books that couldn't be saved go on saying so while they're changed, until others are saved" {
+  set_time_limit(120s)
+  tab = open_tab("/")
+  tab.set_storage_full(true)
+  choose_file(tab, quiet_firm)
+  expect is_warned(tab)
+  dismiss_all(tab)
+  choose_bar(tab, "client", "Acme")
+  tab.click("Write off over 90 days")
+  tab.click("Write them off")
+  expect reconciliation(tab) == "$1,700.00 $0.00 $900.00 $400.00 $400.00" and is_warned(tab)
+  tab.click("Download CSV")
+  expect tab.downloads()[0].text().lines().count(row => row.contains("write-off")) == 2
+  expect is_warned(tab)
+
+  tab.set_storage_full(false)
+  choose_file(tab, quiet_firm)
+  tab.click("Discard")
+  expect not is_warned(tab)
+  tab.reload()
+  expect reconciliation(tab) == "$2,400.00 $0.00 $0.00 $2,000.00 $400.00" and not is_warned(tab)
+}
+
+test "a payment that found no room is saved with the next one that does" {
+  set_time_limit(120s)
+  tab = open_sheet(quiet_firm)
+  tab.set_storage_full(true)
+  pay(tab, "B3", "10")
+  expect cash(tab) == "$410.00" and is_warned(tab)
+  tab.set_storage_full(false)
+  tab.type("Amount", "20")
+  tab.click("Add to the bill")
+  expect not is_warned(tab)
+  tab.reload()
+  expect cash(tab) == "$430.00"
+}
