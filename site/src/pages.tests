@@ -7,9 +7,9 @@ import ./small_firm { small_firm }
 
 pub fn open_small_firm() -> BrowserTab { open_sheet(small_firm) }
 
-pub fn open_sheet(text: Str) -> BrowserTab {
+pub fn open_sheet(text: Str, name: Str = "small.csv") -> BrowserTab {
   tab = open_blank_tab()
-  tab.store(:local, "books", json.encode(Saved { sheet: Sheet { name: "small.csv", text } }))
+  tab.store(:local, "books", json.encode(Saved { sheet: Sheet { name, text } }))
   tab.visit("/")
   tab
 }
