@@ -73,11 +73,18 @@ payment added in May.
 - A loss is given as a percentage of billed work, so slow billing doesn't flatter anyone.
 - A change that you add is dated at the end of the books' last month. Its approver can be anyone who
   leads a matter, records time as a partner, or has approved something in the books.
-- Tabs share one set of books. If another tab alters them while a question is open, or unnoticed,
-  what you asked for isn't done, and the page says so.
+
+### Saving, and other tabs
+
 - Books are kept only in the browser's storage, so a download is the way to keep them safe. A
   browser that's killed can lose its last minute of saves, and if two tabs save at the same instant,
-  one change can be lost. There's room for about 5 MB, and the page says when a save fails.
+  one change can be lost. There's room for about 5 MB.
+- Whatever the page shows is either saved, or marked as not saved. The warning stays at the top of the
+  window, and of a bill, a draft or the write-off question, and offers a download. It can't be
+  dismissed, and goes once the browser has just what's on show.
+- Unsaved books can still be used and downloaded. Each change tries again to save them all.
+- Tabs share one set of books. If another tab alters them while a question is open, or unnoticed,
+  what you asked for isn't done, and the page says so.
 - A saved change that no longer fits its bill is left out, and the page says so.
 - If a saved sheet can't be read, the page says why, and shows the sample without your changes.
   They stay saved, and none can be added, until you open other books or go back to the sample.

@@ -11,6 +11,8 @@
   scroll-padding-top: 5rem;
 }
 
+:root:has(.unsaved), dialog:has(.unsaved) { scroll-padding-top: 12rem; }
+
 @media (prefers-reduced-motion: reduce) {
   :root { --glide: 0s; }
 }

@@ -1,9 +1,10 @@
 // Sessions of generated steps, after each of which the page has to be truthful about what's saved.
 import json
+import random
 import test_tabs { BrowserTab, css }
 import ../pages { cash, choose_file, open_sheet, pay }
 import ../quiet_firm { quiet_firm }
-import ../rules/figures { read_hundredths }
+import ../rules/figures { read_hundredths, two_places }
 import ../rules/saved { Saved }
 
 with test_tabs
@@ -38,7 +39,7 @@ fn take_step(tab: BrowserTab, step: Step, number: Int) {
   tab.set_storage_full(step.is_full)
   match step.act {
     :pay => {
-      pay(tab, "B3", "{2.pow(number)}")
+      pay(tab, "B3", two_places(2.pow(number)))
       tab.click("Close")
     }
     :undo => {
@@ -56,11 +57,13 @@ fn take_step(tab: BrowserTab, step: Step, number: Int) {
   }
 }
 
-test "the page says that its books aren't saved just when they aren't" (steps: [Step; 5]) {
+test "the page says that its books aren't saved just when they aren't" {
   set_time_limit(120s)
   tab = open_sheet(quiet_firm, name: "mine.csv")
-  for number, step in steps {
+  var dice = random.new(each(1, 2, 3, 4))
+  for number in 0..14 {
+    step = Step { act: Act.all[dice.below(Act.all.size)], is_full: dice.below(2) == 0 }
     take_step(tab, step, number)
-    expect tab.screen().contains(" saved") == (shown(tab) != stored(tab))
+    expect tab.is_visible(css(".unsaved")) == (shown(tab) != stored(tab))
   }
 }

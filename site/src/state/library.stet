@@ -1,4 +1,5 @@
 // The books that are open, which are the sample unless a sheet has been saved in this browser.
+import browser
 import storage
 import widgets/toasts
 import ../rules/books { Books }
@@ -8,12 +9,16 @@ import ../rules/trials { Trial, partners }
 import ../sample/year { sample_books }
 import ../sheet/reading { read_books }
 import ../sheet/unused { Unused, unused_cells }
+import ../sheet/writing { write_books }
 
 // A sheet is checked before it's saved, but a later version of the page may be stricter.
 type Source = sample | own(books: Books, unused: List<Unused>) | unreadable(reason: Text)
 
-live slot = storage.slot("books", Saved {})
+// A slot whose save has failed keeps that value, so a second one says what the browser really has.
+live slot = storage.slot("books", Saved {}, shows_notice: false)
+live watcher = storage.slot("books", Saved {}, shows_notice: false)
 pub live current = @slot.value
+pub live is_saved = @current == @watcher.value
 pub live sheet = @current.sheet
 live source = source_for(@sheet)
 live original = if @source is :own(books, _) { books } else { sample_books() }
@@ -63,6 +68,8 @@ pub fn save(request: Request, seen: Saved) -> Bool {
 
   true
 }
+
+pub fn download() { Files.download(File([write_books(@books)], "books.csv")) }
 
 fn source_for(chosen: Sheet?) -> Source {
   file = chosen else return :sample

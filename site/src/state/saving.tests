@@ -5,7 +5,7 @@ import ../quiet_firm { quiet_firm }
 
 with test_tabs
 
-fn is_warned(tab: BrowserTab) -> Bool { tab.screen().contains(" saved") }
+fn is_warned(tab: BrowserTab) -> Bool { tab.is_visible(css(".top .unsaved")) }
 
 fn dismiss_all(tab: BrowserTab) {
   if tab.count(css("button", text: "Dismiss")) > 0 { tab.click("Dismiss") }
@@ -46,4 +46,33 @@ test "a payment that found no room is saved with the next one that does" {
   expect not is_warned(tab)
   tab.reload()
   expect cash(tab) == "$430.00"
+}
+
+fn is_in_window(tab: BrowserTab, target: Str) -> Bool {
+  box = tab.bounding_box(target)
+  box.y >= 0.0 and box.y + box.height <= 568.0
+}
+
+test "on a phone, the warning is in sight wherever a change is added, and offers the download" {
+  set_time_limit(120s)
+  tab = open_sheet(quiet_firm)
+  tab.resize(320, 568)
+  tab.set_storage_full(true)
+  pay(tab, "B1", "10")
+  expect is_in_window(tab, css("dialog .unsaved")) and is_in_window(tab, "Add to the bill")
+  tab.click(css("dialog .unsaved button"))
+  expect tab.downloads()[0].text().contains("10.00")
+  tab.click("Close")
+  expect is_in_window(tab, css(".top .unsaved"))
+
+  choose_bar(tab, "client", "Acme")
+  for (ask, agree) in [
+    ("Write off over 90 days", "Write them off"),
+    ("Bill Acme: Lease, led by Pat", "Raise the bill"),
+  ] {
+    tab.click(ask)
+    tab.focus(agree)
+    expect is_in_window(tab, css("dialog .unsaved")) and is_in_window(tab, agree)
+    tab.press("escape")
+  }
 }

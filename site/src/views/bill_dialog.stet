@@ -9,6 +9,7 @@ import ../state/calendar
 import ../state/library
 import ./bill_lines { BillLines }
 import ./trial_form { Answers, TrialForm }
+import ./unsaved { Unsaved }
 
 pub view BillDialog(bill: Bill, on.close) {
   var answers = Answers { entry: bill.entries[0].id, approver: bill.matter().partner }
@@ -44,6 +45,7 @@ pub view BillDialog(bill: Bill, on.close) {
         <Icon name={icons.x}/>
       </button>
     </header>
+    <Unsaved/>
     <div class="halves">
       <ol
         class="history"

@@ -8,6 +8,7 @@ import ../state/calendar
 import ../state/dashboard
 import ../state/library
 import ./draft_lines { DraftLines }
+import ./unsaved { Unsaved }
 
 pub view DraftDialog(matter: Matter, on.close) {
   var draft = Draft.of(library.books, matter)
@@ -32,6 +33,7 @@ pub view DraftDialog(matter: Matter, on.close) {
         <Icon name={icons.x}/>
       </button>
     </header>
+    <Unsaved/>
     <form class="terms" on.submit={raise()}>
       <label>
         "Bill number"

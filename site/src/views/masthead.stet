@@ -6,7 +6,6 @@ import widgets/dialog
 import widgets/toasts
 import ../rules/saved { Sheet }
 import ../sheet/reading { read_books }
-import ../sheet/writing { write_books }
 import ../state/library
 
 pub view Masthead() {
@@ -22,7 +21,7 @@ pub view Masthead() {
       <button
         class="small"
         data-tip="All of the time, rates, bills and payments, as one sheet"
-        on.click={download()}
+        on.click={library.download()}
       >
         <Icon name={icons.download}/>"Download CSV"
       </button>
@@ -37,10 +36,6 @@ pub view Masthead() {
       </FileButton>
     </div>
   </header>
-}
-
-fn download() {
-  Files.download(File([write_books(library.books)], "books.csv"))
 }
 
 action open_file(file: File) {

@@ -1,14 +1,16 @@
-.toolbar {
+.top {
   position: sticky;
   top: 0;
   z-index: 5;
-  display: flex;
-  align-items: center;
-  gap: 0.25rem 1.5rem;
+  display: grid;
+  grid-template-columns: minmax(0, 1fr);
+  gap: 0.4rem;
   padding: 0.4rem var(--gutter);
   border-bottom: 1px solid var(--border);
   background: var(--card);
 }
+
+.toolbar { display: flex; align-items: center; gap: 0.25rem 1.5rem; }
 
 .choices {
   flex: 1;

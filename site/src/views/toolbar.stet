@@ -2,8 +2,13 @@
 import icons { Icon }
 import ../state/dashboard
 import ./timeline { Timeline }
+import ./unsaved { Unsaved }
 
 pub view Toolbar() {
+  <div class="top"><Controls/><Unsaved/></div>
+}
+
+view Controls() {
   <div class="toolbar">
     <div class="choices" role="group" aria-label="Filters" tabindex="-1">
       if dashboard.focus.step is some(step) {

@@ -169,6 +169,6 @@ test "a change that can't be saved still counts, and the page says so" {
   tab.click("Open bill B3")
   tab.type("Amount", "50")
   tab.click("Add to the bill")
-  expect tab.screen().contains("Your changes couldn't be saved on this device.")
+  expect tab.has_text(css("dialog .unsaved"), "These books aren't saved.")
   expect tab.texts(css(".history li")).last() == "Still owed $600.00 As of Apr 30, 2026"
 }

@@ -7,6 +7,7 @@ import ../rules/write_offs { OldMoney, write_offs }
 import ../state/calendar
 import ../state/dashboard
 import ../state/library
+import ./unsaved { Unsaved }
 
 const first_page = data_table.Query { page_size: 100 }
 
@@ -121,6 +122,7 @@ view Confirm(found: OldMoney, approvers: [Text], on.confirm: Text, on.close) {
         "The list has all of its unpaid bills over 90 days old, whatever the other filters or the band. Each write-off will be dated {short_date(found.day)}, and can be undone on its bill."
       </p>
     </hgroup>
+    <Unsaved/>
     <div id="old-bills" class="stack">
       <data_table.Table table={@table} label="Bills to write off" cards={false} class="bills">
         view cell(row, field) {
