@@ -76,3 +76,32 @@ test "on a phone, the warning is in sight wherever a change is added, and offers
     tab.press("escape")
   }
 }
+
+// The first tab has Acme's books with Bolt renamed, which found no room. The second has since paid.
+fn parted_tabs() -> (BrowserTab, BrowserTab) {
+  (first, second) = (open_sheet(quiet_firm), open_tab("/"))
+  first.set_storage_full(true)
+  choose_file(first, quiet_firm.replace("Bolt", "Cog"))
+  first.set_storage_full(false)
+  pay(second, "B2", "200")
+  second.click("Close")
+  (first, second)
+}
+
+fn clients_and_cash(tab: BrowserTab) -> Text {
+  (tab.texts(css(".by-client .name")).sorted() + [cash(tab)]).join(" ")
+}
+
+test "a tab that couldn't save asks before it discards another's payment, and then saves again" {
+  set_time_limit(120s)
+  (first, second) = parted_tabs()
+  choose_file(first, quiet_firm.replace("Acme", "Zed"))
+  expect first.screen().contains("Another tab has changed the books")
+  expect clients_and_cash(open_tab("/")) == "Acme Bolt $600.00"
+  first.click("Discard")
+  pay(first, "B3", "10")
+  first.reload()
+  for tab in [first, second] {
+    expect clients_and_cash(tab) == "Bolt Zed $410.00" and not is_warned(tab)
+  }
+}
