@@ -1,7 +1,7 @@
 // Sessions of generated steps, after each of which the page has to be truthful about what's saved.
 import json
 import random
-import test_tabs { BrowserTab, css }
+import test_tabs { BrowserTab, css, open_tab }
 import ../pages { cash, choose_file, open_sheet, pay }
 import ../quiet_firm { quiet_firm }
 import ../rules/figures { read_hundredths, two_places }
@@ -9,10 +9,18 @@ import ../rules/saved { Saved }
 
 with test_tabs
 
+const another_tab = "Another tab has changed the books"
+
 type Act = pay | undo | open_acme | open_zed
 
-// The reader puts away whatever can be dismissed, and then acts.
-data Step { act: Act, is_full: Bool }
+// The reader puts away whatever can be dismissed, acts, and answers any question.
+data Step { act: Act, is_full: Bool, agrees: Bool }
+
+fn Step.drawn(edit dice: random.Rng) -> Step {
+  // Payments are favored, since many of the other steps find nothing to change.
+  act: Act = if dice.below(3) == 0 { :pay } else { Act.all[dice.below(Act.all.size)] }
+  Step { act, is_full: dice.below(3) == 0, agrees: dice.below(3) > 0 }
+}
 
 // Each payment is for a different power of two, so the total says which of them are there.
 data Summary { is_zed: Bool, paid: Int }
@@ -34,7 +42,8 @@ fn click_if_there(tab: BrowserTab, label: Str) {
   if tab.count(css("button", text: label)) > 0 { tab.click(css("button", text: label)) }
 }
 
-fn take_step(tab: BrowserTab, step: Step, number: Int) {
+// Returns true if the reader agreed to a question that spoke of another tab.
+fn take_step(tab: BrowserTab, step: Step, number: Int) -> Bool {
   click_if_there(tab, "Dismiss")
   tab.set_storage_full(step.is_full)
   match step.act {
@@ -47,14 +56,17 @@ fn take_step(tab: BrowserTab, step: Step, number: Int) {
       click_if_there(tab, "Undo")
       tab.click("Close")
     }
-    :open_acme | :open_zed => {
-      choose_file(
-        tab,
-        quiet_firm.replace("Acme", if step.act == :open_zed { "Zed" } else { "Acme" }),
-      )
-      click_if_there(tab, "Discard")
-    }
+    :open_acme => choose_file(tab, quiet_firm)
+    :open_zed => choose_file(tab, quiet_firm.replace("Acme", "Zed"))
   }
+
+  [question] = tab.texts(css("dialog")) else return false
+  tab.click(if step.agrees { "Discard" } else { "Cancel" })
+  step.agrees and question.contains(another_tab)
+}
+
+fn is_truthful(tab: BrowserTab) -> Bool {
+  tab.is_visible(css(".unsaved")) == (shown(tab) != stored(tab))
 }
 
 test "the page says that its books aren't saved just when they aren't" {
@@ -62,8 +74,31 @@ test "the page says that its books aren't saved just when they aren't" {
   tab = open_sheet(quiet_firm, name: "mine.csv")
   var dice = random.new(each(1, 2, 3, 4))
   for number in 0..14 {
-    step = Step { act: Act.all[dice.below(Act.all.size)], is_full: dice.below(2) == 0 }
-    take_step(tab, step, number)
-    expect tab.is_visible(css(".unsaved")) == (shown(tab) != stored(tab))
+    _ = take_step(tab, Step.drawn(edit dice), number)
+    expect is_truthful(tab)
+  }
+}
+
+test "of two tabs, neither loses the other's work unasked, or stops saving without saying why" {
+  set_time_limit(120s)
+  tabs = [open_sheet(quiet_firm, name: "mine.csv"), open_tab("/")]
+  var dice = random.new(each(1, 2, 3, 4))
+
+  // The payments that each tab has shown, or has been allowed to discard.
+  var known = [0, 0]
+  for number in 0..14 {
+    (at, step) = (dice.below(2), Step.drawn(edit dice))
+    (tab, other) = (tabs[at], tabs[1 - at])
+    (was_stored, was_shown, others) = (stored(tab), shown(tab), shown(other))
+    known[at] |= was_shown.paid
+    known[1 - at] |= others.paid
+    if take_step(tab, step, number) { known[at] |= was_stored.paid }
+
+    expect is_truthful(tab) and is_truthful(other)
+    expect (was_stored.paid & ~stored(tab).paid & ~known[at]) == 0
+    expect shown(other) == if others == was_stored { stored(tab) } else { others }
+    if not step.is_full and shown(tab) != was_shown and shown(tab) != stored(tab) {
+      expect tab.has_text(css(".unsaved"), another_tab)
+    }
   }
 }
