@@ -85,6 +85,10 @@ payment added in May.
 - Unsaved books can still be used and downloaded. Each change tries again to save them all.
 - Tabs share one set of books. If another tab alters them while a question is open, or unnoticed,
   what you asked for isn't done, and the page says so.
+- If another tab saves while this one has unsaved books, the warning says so at once. This tab keeps
+  its own, which can still be changed, but saves nothing until you choose: keep these, show the other
+  tab's, or open other books. Each asks before it discards anything, and then saving starts again.
+  Undoing all that wasn't saved also brings in the other tab's books.
 - A saved change that no longer fits its bill is left out, and the page says so.
 - If a saved sheet can't be read, the page says why, and shows the sample without your changes.
   They stay saved, and none can be added, until you open other books or go back to the sample.

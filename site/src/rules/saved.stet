@@ -11,7 +11,7 @@ pub data Sheet is Json { name: Text, text: Text }
 pub data Saved is Json { sheet: Sheet? = none, trials: List<Trial> = [], raised: List<Raised> = [] }
 
 // A raised bill is known by its place in the list, and `places` has those by number. To open none
-// is to go back to the sample.
+// is to go back to the sample, and to keep some books is to choose between two tabs' copies.
 pub type Request =
   | add(Trial)
   | add_all(trials: List<Trial>, places: Map<Text, Int>)
@@ -21,6 +21,9 @@ pub type Request =
   | undo_on_raised(place: Int)
   | undo_all
   | open(Sheet?)
+  | keep(Saved)
+
+pub fn Request.replaces_all(self) -> Bool { self is :open(_) | :keep(_) }
 
 pub data Outdated {}
 
@@ -52,6 +55,7 @@ spec fn has_right_bills(was: [Raised], now: [Raised], request: Request) -> Bool 
       has_only_new_events(was, now, at, was[at].events[..was[at].events.size - 1])
     }
     :undo_all | :open(_) => now.is_empty()
+    :keep(kept) => now == kept.raised
   }
 }
 
@@ -78,7 +82,13 @@ spec fn has_own_events(
 }
 
 spec fn is_granted(was: Saved, now: Saved, request: Request) -> Bool {
-  now.sheet == (if request is :open(sheet) { sheet } else { was.sheet }) and match request {
+  sheet = match request {
+    :open(opened) => opened
+    :keep(kept) => kept.sheet
+    else => was.sheet
+  }
+
+  now.sheet == sheet and match request {
     :add(trial) => now.trials == was.trials + [trial]
     :add_all(trials, places) =>
       now.trials == was.trials + trials.filter(trial => not places.has(trial.bill))
@@ -89,7 +99,12 @@ spec fn is_granted(was: Saved, now: Saved, request: Request) -> Bool {
     }
     :raise(_) | :add_to_raised(_, _) | :undo_on_raised(_) => now.trials == was.trials
     :undo_all | :open(_) => now.trials.is_empty()
+    :keep(kept) => now.trials == kept.trials
   }
+}
+
+pub spec fn is_carried_out(was: Saved, now: Saved, request: Request) -> Bool {
+  is_granted(was, now, request) and has_right_bills(was.raised, now.raised, request)
 }
 
 // `seen` is what the reader had in front of them when they asked. Another tab may have saved since.
@@ -129,5 +144,6 @@ pub fn Saved.grant(edit self, request: Request, seen: Saved) fails Outdated {
     :undo_on_raised(place) => if @raised[place].events.pop() is none { _ = @raised.remove(place) }
     :undo_all => self = Saved { sheet: @sheet }
     :open(sheet) => self = Saved { sheet }
+    :keep(kept) => self = kept
   }
 }

@@ -11,7 +11,7 @@ with test_tabs
 
 const another_tab = "Another tab has changed the books"
 
-type Act = pay | undo | open_acme | open_zed
+type Act = pay | undo | open_acme | open_zed | keep_these
 
 // The reader puts away whatever can be dismissed, acts, and answers any question.
 data Step { act: Act, is_full: Bool, agrees: Bool }
@@ -58,6 +58,7 @@ fn take_step(tab: BrowserTab, step: Step, number: Int) -> Bool {
     }
     :open_acme => choose_file(tab, quiet_firm)
     :open_zed => choose_file(tab, quiet_firm.replace("Acme", "Zed"))
+    :keep_these => click_if_there(tab, "Keep these")
   }
 
   [question] = tab.texts(css("dialog")) else return false

@@ -3,6 +3,7 @@ import browser
 import storage
 import widgets/toasts
 import ../rules/books { Books }
+import ../rules/copies { Copies }
 import ../rules/events { Event }
 import ../rules/saved { Request, Saved, Sheet }
 import ../rules/trials { Trial, partners }
@@ -14,11 +15,21 @@ import ../sheet/writing { write_books }
 // A sheet is checked before it's saved, but a later version of the page may be stricter.
 type Source = sample | own(books: Books, unused: List<Unused>) | unreadable(reason: Text)
 
-// A slot whose save has failed keeps that value, so a second one says what the browser really has.
-live slot = storage.slot("books", Saved {}, shows_notice: false)
-live watcher = storage.slot("books", Saved {}, shows_notice: false)
-pub live current = @slot.value
-pub live is_saved = @current == @watcher.value
+// A slot whose save has failed keeps that value, and stops following the other tabs. So one slot
+// only writes, and another says what the browser really has.
+live writer = storage.slot("books", Saved {}, shows_notice: false)
+live reader = storage.slot("books", Saved {}, shows_notice: false)
+live in_browser = if @reader.is_unreadable { Saved {} } else { @reader.value }
+
+pub var copies = Copies.of(@in_browser)
+
+task follow_other_tabs {
+  restart on @in_browser
+
+  @copies.hear(@in_browser)
+}
+
+live current = @copies.shown
 pub live sheet = @current.sheet
 live source = source_for(@sheet)
 live original = if @source is :own(books, _) { books } else { sample_books() }
@@ -27,7 +38,9 @@ live changed = @counted.applied_to(@original)
 pub live sheet_name = if @source is :own(_, _) { @sheet?.name } else { none }
 pub live unused: List<Unused> = if @source is :own(_, cells) { cells } else { [] }
 pub live sheet_problem: Text? = if @source is :unreadable(reason) { reason } else { none }
-pub live is_unreadable = @slot.is_unreadable or @sheet_problem is not none
+
+pub live is_unreadable =
+  (@reader.is_unreadable and @copies.is_saved()) or @sheet_problem is not none
 
 // The sample only stands in for a sheet that can't be read, so it doesn't take the changes.
 live counted = if @sheet_problem is none { @current } else { Saved {} }
@@ -48,25 +61,35 @@ pub fn change_count_on(bill: Str) -> Int {
 
 // Returns false if nothing was done.
 pub fn add(bill: Str, event: Event) -> Bool {
-  place = @changed.raised.places.get(bill) else return save(:add(Trial { bill, event }), @current)
-  save(:add_to_raised(place, event), @current)
+  place = @changed.raised.places.get(bill) else return save(:add(Trial { bill, event }), @copies)
+  save(:add_to_raised(place, event), @copies)
 }
 
 // Takes back the bill's latest change, which for a raised bill may be the bill itself.
 pub fn undo_on(bill: Str) {
   place = @changed.raised.places.get(bill)
-  _ = save(if place is some(at) { :undo_on_raised(at) } else { :undo_last(bill) }, @current)
+  _ = save(if place is some(at) { :undo_on_raised(at) } else { :undo_last(bill) }, @copies)
 }
 
-// Returns false if nothing was done.
-pub fn save(request: Request, seen: Saved) -> Bool {
-  @slot.change(it => it.grant(request, seen)) catch _ {
-    @slot.read_again()
+// Returns false if nothing was done. What can't be saved is still done, in this tab alone.
+pub fn save(request: Request, seen: Copies) -> Bool {
+  catch_up()
+  @copies.grant(request, seen) catch _ {
     toasts.show("Another tab has changed the books, so that wasn't done.", kind: :warning)
     return false
   }
 
+  if @copies.is_due() {
+    @writer.set(@copies.shown)
+    catch_up()
+  }
+
   true
+}
+
+fn catch_up() {
+  @reader.read_again()
+  @copies.hear(@in_browser)
 }
 
 pub fn download() { Files.download(File([write_books(@books)], "books.csv")) }

@@ -105,3 +105,69 @@ test "a tab that couldn't save asks before it discards another's payment, and th
     expect clients_and_cash(tab) == "Bolt Zed $410.00" and not is_warned(tab)
   }
 }
+
+test "unsaved books can still be changed once another tab has saved, and neither's work is lost" {
+  set_time_limit(120s)
+  (first, second) = parted_tabs()
+  theirs = second.stored(:local, "books")
+  pay(first, "B3", "10")
+  expect first.has_text(css("dialog .unsaved"), "Another tab has changed the books")
+  first.click("Close")
+  for button in ["Keep these", "Show the other tab's", "Back to the sample"] {
+    first.click(button)
+    first.click("Cancel")
+  }
+
+  expect clients_and_cash(first) == "Acme Cog $410.00" and is_warned(first)
+  expect first.stored(:local, "books") == theirs and not is_warned(second)
+  first.click("Back to the sample")
+  expect first.is_visible("Discard your changes, and the other tab's?")
+}
+
+test "either tab's books can be chosen, even from an open bill, and then both tabs have them" {
+  set_time_limit(120s)
+  (button, chosen) =
+    each(("Keep these", "Acme Cog $410.00"), ("Show the other tab's", "Acme Bolt $600.00"))
+  (first, second) = parted_tabs()
+  pay(first, "B3", "10")
+  first.click(css("dialog button", text: button))
+  first.click("Discard")
+  for tab in [first, second] {
+    expect clients_and_cash(tab) == chosen and not is_warned(tab)
+  }
+}
+
+test "agreeing to discard one payment doesn't discard another that this tab hasn't heard of" {
+  set_time_limit(120s)
+  (first, second) = parted_tabs()
+  one_payment = second.stored(:local, "books")
+  pay(second, "B2", "5")
+  two_payments = second.stored(:local, "books")
+  first.store(:local, "books", one_payment)
+  first.click(each("Keep these", "Back to the sample"))
+  first.store(:local, "books", two_payments, is_heard: false)
+  first.click("Discard")
+  expect first.is_visible("Another tab has changed the books, so that wasn't done.")
+  expect first.stored(:local, "books") == two_payments
+  expect clients_and_cash(first) == "Acme Cog $400.00" and is_warned(first)
+}
+
+test "undoing the only unsaved change leaves nothing to warn of, though there's still no room" {
+  set_time_limit(120s)
+  tab = open_sheet(quiet_firm)
+  tab.set_storage_full(true)
+  pay(tab, "B3", "10")
+  expect is_warned(tab)
+  tab.click("Undo your last change")
+  expect not is_warned(tab)
+}
+
+test "what's on show isn't passed off as saved once the browser's copy has been damaged" {
+  set_time_limit(120s)
+  tab = open_sheet(quiet_firm)
+  tab.store(:local, "books", "not JSON")
+  expect tab.is_visible("Harlow & Finch, a made-up law firm") and tab.count(css(".alert")) == 1
+  tab.set_storage_full(true)
+  choose_file(tab, quiet_firm)
+  expect is_warned(tab) and tab.count(css(".alert")) == 1
+}

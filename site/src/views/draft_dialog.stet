@@ -16,7 +16,7 @@ pub view DraftDialog(matter: Matter, on.close) {
 
   fn raise() {
     :ready(bill) = copy @verdict else return
-    if not library.save(:raise(bill), library.current) { return }
+    if not library.save(:raise(bill), library.copies) { return }
     on.close()
     dashboard.open_bill(bill.terms.number)
   }

@@ -4,6 +4,7 @@ import icons { Icon }
 import uploads { FileButton }
 import widgets/dialog
 import widgets/toasts
+import ../rules/copies { Copies }
 import ../rules/saved { Sheet }
 import ../sheet/reading { read_books }
 import ../state/library
@@ -52,18 +53,29 @@ fn refuse(name: Str, reason: Str) {
 }
 
 fn switch_to(sheet: Sheet?) {
-  seen = library.current
-  if seen.change_count() > 0 {
-    detail = if library.sheet_problem is none {
-      "They belong to the books that are open now. To keep them, download those first."
-    } else {
-      "They belong to the saved sheet that couldn't be read."
-    }
-
-    is_sure =
-      await dialog.confirm("Discard your changes?", detail, accept: "Discard", is_destructive: true)
+  seen = library.copies
+  if seen.shown.change_count() > 0 or seen.has_clash() {
+    (title, detail) = question(seen)
+    is_sure = await dialog.confirm(title, detail, accept: "Discard", is_destructive: true)
     if not is_sure { return }
   }
 
   _ = library.save(:open(sheet), seen)
+}
+
+fn question(seen: Copies) -> (Text, Text) {
+  theirs =
+    "Another tab has changed the books. To keep its changes, download them from that tab first."
+  if seen.shown.change_count() == 0 { return ("Discard the other tab's changes?", theirs) }
+  yours = if library.sheet_problem is none {
+    "They belong to the books that are open now. To keep them, download those first."
+  } else {
+    "They belong to the saved sheet that couldn't be read."
+  }
+
+  if not seen.has_clash() { return ("Discard your changes?", yours) }
+  (
+    "Discard your changes, and the other tab's?",
+    "To keep yours, download these books first. {theirs}",
+  )
 }

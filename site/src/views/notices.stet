@@ -51,7 +51,7 @@ pub view Notices() {
 }
 
 fn undo_all() {
-  seen = library.current
+  seen = library.copies
   if await dialog.confirm("Undo all of your changes?", accept: "Undo them", is_destructive: true) {
     _ = library.save(:undo_all, seen)
   }

@@ -1,16 +1,51 @@
 // The warning that stays in sight for as long as the books on show aren't saved. A dialog hides the
 // page behind it, so each one that adds a change draws this too.
+import widgets/dialog
 import ../state/library
 
 pub view Unsaved() {
-  if not library.is_saved {
+  if not library.copies.is_saved() {
     <div class="alert danger unsaved" role="alert">
       <p>
         <b>"These books aren't saved."</b>
-        " The browser has no room for them, or won't keep them. "
-        <button class="link" on.click={library.download()}>"Download them"</button>
+        if library.copies.has_clash() {
+          " Another tab has changed the books since this one last saved. "
+        } else {
+          " The browser had no room for them, or wouldn't keep them. "
+        }
+        <button class="link" on.click={library.download()}>"Download these"</button>
         " before you leave or reload."
       </p>
+      if library.copies.has_clash() {
+        <div class="row">
+          <button class="small" on.click={await keep_these()}>"Keep these"</button>
+          <button class="small" on.click={await show_theirs()}>"Show the other tab's"</button>
+        </div>
+      }
     </div>
   }
+}
+
+fn keep_these() {
+  seen = library.copies
+  is_sure = await dialog.confirm(
+    "Discard the other tab's changes?",
+    "Another tab has changed the books, and these will take their place. To keep its changes, download them from that tab first.",
+    accept: "Discard",
+    is_destructive: true,
+  )
+
+  if is_sure { _ = library.save(:keep(seen.shown), seen) }
+}
+
+fn show_theirs() {
+  seen = library.copies
+  is_sure = await dialog.confirm(
+    "Discard what isn't saved?",
+    "The other tab's books will take the place of these. To keep these, download them first.",
+    accept: "Discard",
+    is_destructive: true,
+  )
+
+  if is_sure { _ = library.save(:keep(seen.stored), seen) }
 }

@@ -1,8 +1,8 @@
 // The button that writes off a client's old bills, and the question that it asks first.
 import extra/data_table { Column, column }
 import widgets/dialog { AlertDialog }
+import ../rules/copies { Copies }
 import ../rules/figures { money, short_date }
-import ../rules/saved { Saved }
 import ../rules/write_offs { OldMoney, write_offs }
 import ../state/calendar
 import ../state/dashboard
@@ -21,7 +21,7 @@ const columns: List<Column> = [
 type Offer = blocked(reason: Text) | ready(OldMoney)
 
 // It doesn't follow the books, so what's confirmed is what was shown, whatever another tab does.
-data Question { found: OldMoney, approvers: List<Text>, places: Map<Text, Int>, seen: Saved }
+data Question { found: OldMoney, approvers: List<Text>, places: Map<Text, Int>, seen: Copies }
 
 live clients = dashboard.filter.choices.filter(choice => choice.dimension == :client)
 
@@ -56,7 +56,7 @@ pub view WriteOff() {
       found,
       approvers: library.approvers,
       places: library.raised_places,
-      seen: library.current,
+      seen: library.copies,
     }
   }
 

@@ -7,7 +7,7 @@ import ../quiet_firm { quiet_firm, with_old_work }
 import ../rules/bills { Terms }
 import ../rules/helpers { day }
 import ../rules/raising { Raised }
-import ../rules/saved { Sheet }
+import ../rules/saved { Saved, Sheet }
 
 with test_tabs
 
