@@ -1,0 +1,67 @@
+// Books whose last month isn't over yet.
+import clock { FakeClock }
+import test_tabs { BrowserTab, css, open_blank_tab, open_tab, wait }
+import time
+import ../pages { cash, choose_bar, choose_file, open_sheet, pay, table_rows }
+import ../quiet_firm { quiet_firm }
+
+with test_tabs
+
+const ask = "Write off over 90 days"
+
+fn clock_at(moment: Str) -> FakeClock {
+  FakeClock { ms: (time.parse(moment) else panic("that isn't a moment")).ms() }
+}
+
+fn as_of(tab: BrowserTab) -> Text { tab.texts(css(".day b")).join("") }
+
+// Each unpaid bill, with its age.
+fn ages(tab: BrowserTab) -> Text {
+  tab.texts(css("#unpaid tbody td:is(:nth-child(1), :nth-child(3))")).join(" ")
+}
+
+fn question(tab: BrowserTab) -> List<Text> {
+  table_rows(tab, "old-bills") + tab.texts(css("#write-off-totals dd"))
+}
+
+test "current books are aged to today, and a change keeps the day that it was made"
+    with Clock = clock_at("2026-06-20T09:00:00Z") {
+  set_time_limit(120s)
+  tab = open_sheet(quiet_firm)
+  expect as_of(tab) == "Jun 20, 2026" and ages(tab) == "B4 112 B1 112 B2 81 B3 80"
+  choose_bar(tab, "client", "Acme")
+  tab.click(ask)
+  expect question(tab) == ["B1 | Lease · Pat | 112 | $400.00", "$400.00", "$900.00"]
+  tab.click("Write them off")
+  tab.click("Bill Acme: Lease, led by Pat")
+  tab.click("Raise the bill")
+  tab.click("Close")
+  expect ages(tab) == "B2 81 B3 80 B5 0"
+  tab.click("Download CSV")
+  sheet = tab.downloads()[0].text().replace("\"", "")
+  expect sheet.contains("write-off,'2026-06-20,'B1,") and sheet.contains("bill,'2026-06-20,'B5,")
+
+  wait(24h)
+  tab.reload()
+  expect as_of(tab) == "Jun 21, 2026" and ages(tab) == "B4 113 B2 82 B3 81 B5 1"
+  tab.click("Open bill B1")
+  expect tab.texts(css(".history li")).has("Write-off −$400.00 Jun 20, 2026 · Pat · Added by you")
+
+  tab.close()
+  wait(24h * 18)
+  later = open_tab("/")
+  expect as_of(later) == "Jun 30, 2026"
+  choose_bar(later, "client", "Acme")
+  later.click(ask)
+  expect question(later) == ["B2 | Claim · Quinn | 91 | $500.00", "$500.00", "$400.00"]
+}
+
+test "books with a record that's later than today are as of that record"
+    with Clock = clock_at("2026-06-12T09:00:00Z") {
+  set_time_limit(120s)
+  tab = open_sheet(quiet_firm)
+  expect as_of(tab) == "Jun 15, 2026" and cash(tab) == "$400.00"
+  expect ages(tab) == "B4 107 B1 107 B2 76 B3 75"
+  tab.type("As of", "2")
+  expect as_of(tab) == "Apr 30, 2026"
+}
