@@ -86,13 +86,49 @@ pub fn Books.record(edit self, number: Str, event: Event) fails Refusal {
   @bills[at].record(event)
 }
 
-// The months in which anything happened, in order.
-pub fn Books.months(self) -> List<YearMonth> {
-  var found = Set.of(@entries().map(entry => entry.date.year_month()))
+spec fn Books.dates(self) -> [Date] {
+  @unbilled.map(entry => entry.date) + @bills.flat_map(bill => {
+    bill.entries.map(entry => entry.date) + [bill.terms.issued] + bill.events.map(it => it.date)
+  })
+}
+
+// The dates on which anything happened.
+fn Books.busy_days(self) -> Set<Date> {
+  claim every date: Date { result.has(date) == @dates().has(date) }
+
+  var found = Set.of(@unbilled.map(entry => entry.date))
   for bill in @bills {
-    found.add(bill.terms.issued.year_month())
-    for event in bill.events { found.add(event.date.year_month()) }
+    for entry in bill.entries { found.add(entry.date) }
+    found.add(bill.terms.issued)
+    for event in bill.events { found.add(event.date) }
   }
 
-  found.keys().sorted()
+  found
+}
+
+// The months in which anything happened, in order.
+pub fn Books.months(self) -> List<YearMonth> {
+  Set.of(@busy_days().keys().map(date => date.year_month())).keys().sorted()
+}
+
+// The latest day as of which the books are read, and on which a change is added.
+pub fn Books.last_stop(self, today: Date) -> Date {
+  // Nothing is aged to a day that hasn't come, unless the books themselves have reached it.
+  claim result <= today or @dates().has(result)
+
+  // No record is left out.
+  claim every date in @dates() { date <= result }
+
+  // A last month that's over is read to its end, and one that isn't, at least to today.
+  claim if @dates().max() is some(latest) {
+    end = latest.year_month().last_day()
+    if end <= today {
+      result == end
+    } else {
+      result == today or (result == latest and latest > today)
+    }
+  }
+
+  latest = @busy_days().keys().max() else return today
+  latest.year_month().last_day()
 }

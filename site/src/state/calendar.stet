@@ -1,5 +1,6 @@
 // The day as of which the books are read, which is always the end of a month.
-import time { YearMonth }
+import locale
+import time { Date, YearMonth }
 import ./library
 
 const replay_pace = 700ms
@@ -7,10 +8,20 @@ const replay_pace = 700ms
 // None stands for the books' last month, whichever that is.
 var chosen: YearMonth? = none
 
+var today = device_date()
+
 pub live months = library.books.months()
 pub live position = @months.find_where(month => month == @chosen) else (@months.size - 1)
 pub live is_at_end = @position == @months.size - 1
-pub live day = @months[@position].last_day()
+
+pub live day = if @is_at_end {
+  library.books.last_stop(@today)
+} else {
+  @months[@position].last_day()
+}
+
+// A device that doesn't know its time zone goes by UTC.
+fn device_date() -> Date { locale.local_date(Clock.now()) else time.date(Clock.now()) }
 
 pub fn go_to(index: Int) {
   replay.stop()
