@@ -31,7 +31,7 @@ payment added in May.
 - **Flip the switch** to see each loss under who did the work, or under who approved it. Choose a
   partner and flip it back to see whose work they cut.
 - **Replay the year,** or drag the slider to read the books as of the end of any month in which
-  something happened.
+  something happened, or as of today if their last month isn't over.
 - **Open a bill** to see where each amount landed. If money is still owed on it, try a cut, a
   payment or a write-off. Your changes are kept in the browser, and can be undone.
 - **See what's getting old.** Unbilled work and unpaid bills are each charted by age, and listed by
@@ -71,8 +71,11 @@ payment added in May.
 - Choosing an approver narrows the losses in the bar charts and the tables. It leaves out no work,
   so the reconciliation, the waterfall's bars, the leads and the months stay as they were.
 - A loss is given as a percentage of billed work, so slow billing doesn't flatter anyone.
-- A change that you add is dated at the end of the books' last month. Its approver can be anyone who
-  leads a matter, records time as a partner, or has approved something in the books.
+- The slider's last stop is the end of the books' last month. If that's still to come, it's today, by
+  the device's own date, or else the latest date of any record or change that's later than today. An
+  open page moves on at midnight. Earlier stops are always the ends of their months.
+- A change that you add is dated at the slider's last stop, and keeps that date. Its approver can be
+  anyone who leads a matter, records time as a partner, or has approved something in the books.
 
 ### Saving, and other tabs
 
@@ -107,7 +110,7 @@ payment added in May.
 ### Raising a bill
 
 - A bill can be raised wherever a change can be added: in the latest month, and not while a saved
-  sheet can't be read. It's dated at the end of the books' last month.
+  sheet can't be read. It's dated at the slider's last stop.
 - A draft has all of its matter's unbilled entries, whatever the filters or the band. Nothing changes
   until it's raised, and closing it discards it.
 - It's hourly, at each entry's agreed rate, or for a fixed fee, which as in a sheet is from $0 to a

@@ -86,29 +86,16 @@ pub fn Books.record(edit self, number: Str, event: Event) fails Refusal {
   @bills[at].record(event)
 }
 
-spec fn Books.dates(self) -> [Date] {
+// The date of each record.
+fn Books.dates(self) -> List<Date> {
   @unbilled.map(entry => entry.date) + @bills.flat_map(bill => {
     bill.entries.map(entry => entry.date) + [bill.terms.issued] + bill.events.map(it => it.date)
   })
 }
 
-// The dates on which anything happened.
-fn Books.busy_days(self) -> Set<Date> {
-  claim every date: Date { result.has(date) == @dates().has(date) }
-
-  var found = Set.of(@unbilled.map(entry => entry.date))
-  for bill in @bills {
-    for entry in bill.entries { found.add(entry.date) }
-    found.add(bill.terms.issued)
-    for event in bill.events { found.add(event.date) }
-  }
-
-  found
-}
-
 // The months in which anything happened, in order.
 pub fn Books.months(self) -> List<YearMonth> {
-  Set.of(@busy_days().keys().map(date => date.year_month())).keys().sorted()
+  Set.of(@dates().map(date => date.year_month())).keys().sorted()
 }
 
 // The latest day as of which the books are read, and on which a change is added.
@@ -117,9 +104,12 @@ pub fn Books.last_stop(self, today: Date) -> Date {
   claim result <= today or @dates().has(result)
 
   // No record is left out.
-  claim every date in @dates() { date <= result }
+  claim every entry in @unbilled { entry.date <= result }
+  claim every bill in @bills {
+    bill.terms.issued <= result and every event in bill.events { event.date <= result }
+  }
 
-  // A last month that's over is read to its end, and one that isn't, at least to today.
+  // A last month that's over is read to its end, and one that isn't to today, or to a later record.
   claim if @dates().max() is some(latest) {
     end = latest.year_month().last_day()
     if end <= today {
@@ -129,6 +119,6 @@ pub fn Books.last_stop(self, today: Date) -> Date {
     }
   }
 
-  latest = @busy_days().keys().max() else return today
-  latest.year_month().last_day()
+  latest = @dates().max() else return today
+  min(max(today, latest), latest.year_month().last_day())
 }

@@ -1,4 +1,5 @@
-// The day as of which the books are read, which is always the end of a month.
+// The day as of which the books are read, which is the end of a month, unless it's their last one
+// and that isn't over.
 import locale
 import time { Date, YearMonth }
 import ./library
@@ -22,6 +23,15 @@ pub live day = if @is_at_end {
 
 // A device that doesn't know its time zone goes by UTC.
 fn device_date() -> Date { locale.local_date(Clock.now()) else time.date(Clock.now()) }
+
+// The page may be left open overnight. A long timer would run late once the device had slept, so
+// this looks as each minute begins.
+task follow_the_date {
+  loop {
+    await sleep(1m - Duration.from_ms(Clock.now().ms().floor_mod(1m.ms())))
+    @today = device_date()
+  }
+}
 
 pub fn go_to(index: Int) {
   replay.stop()

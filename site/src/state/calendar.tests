@@ -1,9 +1,14 @@
 // Books whose last month isn't over yet.
 import clock { FakeClock }
+import json
 import test_tabs { BrowserTab, css, open_blank_tab, open_tab, wait }
 import time
 import ../pages { cash, choose_bar, choose_file, open_sheet, pay, table_rows }
 import ../quiet_firm { quiet_firm }
+import ../rules/events { Event }
+import ../rules/helpers { day }
+import ../rules/saved { Saved, Sheet }
+import ../rules/trials { Trial }
 
 with test_tabs
 
@@ -64,4 +69,45 @@ test "books with a record that's later than today are as of that record"
   expect ages(tab) == "B4 107 B1 107 B2 76 B3 75"
   tab.type("As of", "2")
   expect as_of(tab) == "Apr 30, 2026"
+}
+
+test "today is the device's own, and a page that's left open moves on at its midnight"
+    with Clock = clock_at("2026-06-21T06:50:30Z") {
+  set_time_limit(120s)
+  tab = open_blank_tab()
+  tab.set_time_zone("America/Los_Angeles")
+  tab.visit("/")
+  choose_file(tab, quiet_firm)
+  wait(9m)
+  expect as_of(tab) == "Jun 20, 2026"
+  wait(31s)
+  pay(tab, "B3", "10")
+  expect as_of(tab) == "Jun 21, 2026"
+  expect tab.texts(css(".history li")).has("Payment −$10.00 Jun 21, 2026 · Added by you")
+}
+
+test "a change that's dated later than today holds the last stop, until it's undone"
+    with Clock = clock_at("2026-06-20T09:00:00Z") {
+  set_time_limit(120s)
+  tab = open_sheet(quiet_firm)
+  trial = Trial {
+    bill: "B3",
+    event: Event { date: day("2026-06-30"), action: :payment, cents: 10_00 },
+  }
+
+  saved = Saved { sheet: Sheet { name: "a.csv", text: quiet_firm }, trials: [trial] }
+  tab.store(:local, "books", json.encode(saved))
+  expect as_of(tab) == "Jun 30, 2026" and cash(tab) == "$410.00"
+  tab.click("Open bill B3")
+  tab.click("Undo your last change")
+  expect as_of(tab) == "Jun 20, 2026"
+}
+
+test "a record in a later month is the last stop, and this month is then read to its end"
+    with Clock = clock_at("2026-06-20T09:00:00Z") {
+  set_time_limit(120s)
+  tab = open_sheet("{quiet_firm}\npayment,2026-08-05,B4,,,,,,,,,,1,")
+  expect as_of(tab) == "Aug 5, 2026" and cash(tab) == "$401.00"
+  tab.type("As of", "3")
+  expect as_of(tab) == "Jun 30, 2026"
 }

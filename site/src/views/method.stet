@@ -28,13 +28,13 @@ pub view Method() {
     <div>
       <h2>"Age is in calendar days"</h2>
       <p>
-        "Unbilled work ages from each entry's date, and an unpaid balance from its bill's date, up to the slider's day. No payment or cut resets that, and age alone never makes a loss."
+        "Unbilled work ages from each entry's date, and an unpaid balance from its bill's date, up to the slider's day. Until the books' last month is over, its last stop is today, or the date of any later record. No payment or cut resets that, and age alone never makes a loss."
       </p>
     </div>
     <div>
       <h2>"A bill you raise is like any other"</h2>
       <p>
-        "It's for one matter's unbilled work, hourly or at a fixed fee, and is dated at the end of the books' last month. It changes no recorded value, cash, other bill or earlier month. Undo takes back its changes, and then the bill."
+        "It's for one matter's unbilled work, hourly or at a fixed fee, and is dated at the slider's last stop. It changes no recorded value, cash, other bill or earlier month. Undo takes back its changes, and then the bill."
       </p>
     </div>
     <div>
