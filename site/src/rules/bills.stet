@@ -106,6 +106,9 @@ pub fn Bill.record(edit self, event: Event) fails Refusal {
   claim @terms == old @terms and @entries == old @entries
   claim @events == if fails { old @events } else { old @events + [event] }
 
+  // It takes one pass over the entries, however long the bill's history is.
+  claim apply.calls.size <= 1
+
   latest = @events.last()?.date else @terms.issued
   if event.date < latest { fail Refusal.out_of_order }
   var lines = @settle(event.date)

@@ -82,6 +82,9 @@ pub fn Books.record(edit self, number: Str, event: Event) fails Refusal {
     }
   }
 
+  // No bill's history is gone through again, so reading a sheet applies each event once.
+  claim events.apply.calls.size <= 1
+
   at = @bills.find_where(bill => bill.terms.number == number) else fail Refusal.no_such_bill
   @bills[at].record(event)
 }
