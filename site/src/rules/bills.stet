@@ -32,10 +32,12 @@ pub spec fn is_settled(lines: [Trail], terms: Terms, events: [Event]) -> Bool {
   }
 }
 
+// `lines` is where its work stands after all of its events, so that the next needn't replay them.
 pub type Bill {
   pub readonly terms: Terms,
   pub readonly entries: List<Entry>,
   pub readonly events: List<Event> = [],
+  lines: List<Trail>,
 }
   claim not @entries.is_empty()
   claim every entry in @entries { entry.date <= @terms.issued }
@@ -50,6 +52,7 @@ pub type Bill {
   }
   // No more is ever cut, paid or written off than the bill came to.
   claim @events.sum(event => event.cents) <= audit.price(@entries, @terms)
+  claim @is_work_of(@lines) and is_settled(@lines, @terms, @events)
 
 // There's a line for each of the bill's entries, in order.
 pub spec fn Bill.is_work_of(self, lines: [Trail]) -> Bool {
@@ -79,7 +82,9 @@ pub fn Bill.of(terms: Terms, entries: [Entry]) -> Bill? {
     ids.add(entry.id)
   }
 
-  Bill { terms, entries: in_order(entries) }
+  work = in_order(entries)
+  lines = priced(terms, work)
+  Bill { terms, entries: work, lines }
 }
 
 pub fn Bill.matter(self) -> Matter { @entries[0].matter }
@@ -88,7 +93,7 @@ pub fn Bill.matter(self) -> Matter { @entries[0].matter }
 pub spec fn Bill.accepts(self, event: Event) -> Bool {
   event.date >= @terms.issued
     and (every earlier in @events { earlier.date <= event.date })
-    and fits(@settle(event.date), event)
+    and fits(@lines, event)
 }
 
 // The same rule for a write-off, from the bill's records alone.
@@ -109,12 +114,13 @@ pub fn Bill.record(edit self, event: Event) fails Refusal {
   // It takes one pass over the entries, however long the bill's history is.
   claim apply.calls.size <= 1
 
-  latest = @events.last()?.date else @terms.issued
-  if event.date < latest { fail Refusal.out_of_order }
-  var lines = @settle(event.date)
-  apply(edit lines, event)
+  if event.date < @latest_date() { fail Refusal.out_of_order }
+  proof audit.settled_lines_pass(@lines, self, @events)
+  apply(edit @lines, event)
   @events.push(event)
 }
+
+fn Bill.latest_date(self) -> Date { @events.last()?.date else @terms.issued }
 
 // Where the bill's work stood at the end of `day`.
 pub fn Bill.trails(self, day: Date) -> List<Trail> {
@@ -139,7 +145,7 @@ pub fn unbilled_trails(entries: [Entry], day: Date) -> List<Trail> {
 
 // How much cash each of the events moved from one entry to the others.
 pub fn Bill.cash_moved(self) -> List<Cents> {
-  var lines = @priced(), moved = List<Cents>()
+  var lines = priced(@terms, @entries), moved = List<Cents>()
   for event in @events {
     moved.push(cash_to_move(lines, event))
     replay(edit lines, event)
@@ -152,7 +158,12 @@ fn Bill.settle(self, day: Date) -> List<Trail> {
   claim @is_work_of(result) and is_settled(result, @terms, @events_by(day))
   claim passes_audit(result, self, @events_by(day))
 
-  var lines = @priced()
+  if day >= @latest_date() {
+    proof audit.settled_lines_pass(@lines, self, @events)
+    return @lines
+  }
+
+  var lines = priced(@terms, @entries)
   for at, event in @events {
     invariant @events[..at].filter(it => it.date <= day) == @events[..at]
     invariant is_settled(lines, @terms, @events[..at])
@@ -165,10 +176,10 @@ fn Bill.settle(self, day: Date) -> List<Trail> {
   lines
 }
 
-fn Bill.priced(self) -> List<Trail> {
-  match @terms.basis {
-    :hourly => pricing.by_the_hour(@terms.number, @entries, @terms.agreed_by)
-    :fixed_fee(fee) => pricing.under_fixed_fee(@terms.number, @entries, fee, @terms.agreed_by)
+fn priced(terms: Terms, entries: [Entry]) -> List<Trail> {
+  match terms.basis {
+    :hourly => pricing.by_the_hour(terms.number, entries, terms.agreed_by)
+    :fixed_fee(fee) => pricing.under_fixed_fee(terms.number, entries, fee, terms.agreed_by)
   }
 }
 

@@ -78,7 +78,7 @@ test "a bill agrees with plain accounts, in its figures, the cash it moves and i
   case: Case,
 ) {
   var bill = bill_for(case, "B1")
-  var accounts = accounts_of(bill.priced())
+  var accounts = accounts_of(priced(bill.terms, bill.entries))
   for i, event in bill.events { expect bill.cash_moved()[i] == post(edit accounts, event) }
 
   date = bill.events.last()?.date else bill.terms.issued

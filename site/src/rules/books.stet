@@ -78,11 +78,11 @@ pub fn Books.record(edit self, number: Str, event: Event) fails Refusal {
     every i, was in old @bills {
       @bills[i].terms == was.terms
         and @bills[i].entries == was.entries
-        and @bills[i].events == if target == i { was.events + [event] } else { was.events }
+        and if target == i { @bills[i].events == was.events + [event] } else { @bills[i] == was }
     }
   }
 
-  // No bill's history is gone through again, so reading a sheet applies each event once.
+  // No bill's history is gone through again, so putting back saved changes applies each once.
   claim events.apply.calls.size <= 1
 
   at = @bills.find_where(bill => bill.terms.number == number) else fail Refusal.no_such_bill

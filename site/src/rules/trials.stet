@@ -62,6 +62,7 @@ pub spec fn has_taken(was: Books, now: Books, trials: [Trial]) -> Bool {
     now.bills[i].terms == bill.terms
       and now.bills[i].entries == bill.entries
       and now.bills[i].events == bill.events + tried_on(trials, bill.terms.number)
+      and (now.bills[i].events.size > bill.events.size or now.bills[i] == bill)
   }
 }
 

@@ -24,11 +24,13 @@ pub fn read_books(text: Str) -> Books fails Problem {
 
   if times.is_empty() { fail Problem { message: "It has no time entries." } }
   var books = put_work_on_bills(times, bills)
+  var places = Map<Text, Int>()
+  for at, bill in books.bills { places[bill.terms.number] = at }
 
   // The sort is stable, so events on the same day happen in the sheet's order.
   for (row, event) in events.sorted_by(pair => pair.1.date) {
-    number = row.text(:bill)
-    books.record(number, event) catch refusal { fail row.problem(refusal.reason()) }
+    at = places.get(row.text(:bill)) else fail row.problem("there's no such bill")
+    books.bills[at].record(event) catch refusal { fail row.problem(refusal.reason()) }
   }
 
   books
