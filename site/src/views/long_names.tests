@@ -1,0 +1,39 @@
+// However long the names are, each amount in a table can be brought wholly into view.
+import test_tabs { BoundingBox, BrowserTab, css }
+import ../pages { open_sheet }
+import ../quiet_firm { quiet_firm }
+
+with test_tabs
+
+const long_task = "Drafting and negotiating the share purchase agreement"
+
+fn right_of(box: BoundingBox) -> F64 { box.x + box.width }
+
+// Scrolls each column of amounts to the table's right edge, where it has to be clear of the first
+// column, which may be pinned. Scrolling is by whole pixels, so an edge can be one out.
+fn expect_amounts_in_reach(tab: BrowserTab, table: Str, screen_width: Int) {
+  (row, frame) = ("{table} tbody tr:first-child", tab.bounding_box(css(table)))
+  expect frame.x >= 0.0 and right_of(frame) <= F64(screen_width)
+  amounts = css("{row} td.numeric")
+  for i in 0..tab.bounding_boxes(amounts).size {
+    beyond = right_of(tab.bounding_boxes(amounts)[i]) - right_of(frame)
+    if beyond > 0.0 { tab.scroll_by(css(table), beyond.ceil(), 0.0) }
+    (cell, first) = (tab.bounding_boxes(amounts)[i], tab.bounding_box(css("{row} td:first-child")))
+    is_below = cell.y + 1.0 >= first.y + first.height
+    expect cell.x + 1.0 >= frame.x and right_of(cell) - 1.0 <= right_of(frame)
+    expect is_below or cell.x + 1.0 >= right_of(first)
+  }
+
+  expect not tab.overflows_horizontally(amounts)
+}
+
+test "a long task doesn't hide a bill's amounts, or the shares of a cut, on a phone" {
+  set_time_limit(120s)
+  (task, width) = (each(long_task, "W".repeat(60)), each(390, 320))
+  tab = open_sheet(quiet_firm.replace("Research", task))
+  tab.resize(width, 800)
+  tab.click("Open bill B1")
+  tab.type("Amount", "100")
+  expect tab.texts(css(".share")) == ["$75.00", "$25.00"]
+  expect_amounts_in_reach(tab, "#lines", width)
+}
