@@ -76,6 +76,8 @@ payment added in May.
   open page moves on at midnight. Earlier stops are always the ends of their months.
 - A change that you add is dated at the slider's last stop, and keeps that date. Its approver can be
   anyone who leads a matter, records time as a partner, or has approved something in the books.
+- In any table, on screens from 320 pixels wide, each amount can be brought wholly into view. A long
+  name wraps, or scrolls out of the way.
 
 ### Saving, and other tabs
 

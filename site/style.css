@@ -63,6 +63,7 @@ main {
 }
 
 main h2 { font: 400 1.4rem / 1.25 var(--font-heading); }
+hgroup { overflow-wrap: anywhere; }
 .panel hgroup p { font-size: 0.82rem; }
 
 .pair { display: grid; grid-template-columns: minmax(0, 1fr); gap: 1rem; }
@@ -78,6 +79,15 @@ main h2 { font: 400 1.4rem / 1.25 var(--font-heading); }
   height: 0.7rem;
   border-radius: 2px;
   background: var(--fill);
+}
+
+/* A pinned column covers the others as they scroll, so its names wrap to leave room for any amount. */
+.pinned-name {
+  width: max-content;
+  max-width: clamp(3rem, 100vw - 15rem, 20rem);
+  white-space: normal;
+  overflow-wrap: anywhere;
+  text-align: start;
 }
 
 @media (max-width: 48rem) {

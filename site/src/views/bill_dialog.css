@@ -13,6 +13,8 @@ header {
   gap: 1rem;
 }
 
+li b, li small { overflow-wrap: anywhere; }
+
 .halves {
   display: grid;
   grid-template-columns: 20rem minmax(0, 1fr);

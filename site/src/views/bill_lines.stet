@@ -36,7 +36,7 @@ pub view BillLines(lines: List<Trail>, shares: List<Int>) {
           at = lines.find_where(line => line.entry.id == row.id) else return
           if shares.get(at) is some(cents) { <b class="share"><Amount cents={cents}/></b> }
         } else {
-          <span class="who" data-tip={row.note}>
+          <span class="who pinned-name" data-tip={row.note}>
             "{row.person} " <small class="muted">"{row.id} · {row.work}"</small>
           </span>
         }

@@ -6,7 +6,7 @@
 }
 
 header { display: flex; flex-wrap: nowrap; align-items: start; justify-content: space-between; gap: 1rem; }
-hgroup { min-width: 0; overflow-wrap: anywhere; }
+hgroup { min-width: 0; }
 
 .terms {
   display: flex;

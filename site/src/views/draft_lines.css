@@ -5,6 +5,7 @@ dd { margin: 0; font: 400 1.3rem / 1.25 var(--font-heading); }
 .ticks { font-size: 0.85rem; }
 
 .lines { font-size: 0.82rem; }
+.lines :global(td.numeric) { min-width: min-content; overflow-wrap: normal; }
 .tick { display: flex; align-items: center; gap: 0.6rem; font-size: inherit; font-weight: 400; }
 .tick input { flex: none; margin: 0; }
 .who { display: grid; line-height: 1.25; white-space: normal; }

@@ -14,6 +14,7 @@
   line-height: 1.35;
   text-align: left;
   white-space: normal;
+  overflow-wrap: anywhere;
 }
 
 .finding:hover { background: color-mix(in srgb, var(--tone) 16%, transparent); }

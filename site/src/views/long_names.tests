@@ -17,7 +17,7 @@ fn expect_amounts_in_reach(tab: BrowserTab, table: Str, screen_width: Int) {
   amounts = css("{row} td.numeric")
   for i in 0..tab.bounding_boxes(amounts).size {
     beyond = right_of(tab.bounding_boxes(amounts)[i]) - right_of(frame)
-    if beyond > 0.0 { tab.scroll_by(css(table), beyond.ceil(), 0.0) }
+    tab.scroll_by(css(table), beyond.ceil(), 0.0)
     (cell, first) = (tab.bounding_boxes(amounts)[i], tab.bounding_box(css("{row} td:first-child")))
     is_below = cell.y + 1.0 >= first.y + first.height
     expect cell.x + 1.0 >= frame.x and right_of(cell) - 1.0 <= right_of(frame)
@@ -73,4 +73,5 @@ test "no name hides an amount in any table, on a narrow screen or a wide one" {
   tab.press_in("Filter by {long}Pat", "enter")
   tab.click("Time entries")
   for panel in ["#people", "#ledger"] { expect_amounts_in_reach(tab, "{panel} .data-table", width) }
+  expect not tab.overflows_horizontally(css("main"))
 }

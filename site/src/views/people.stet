@@ -101,7 +101,7 @@ view Name(name: Str) {
     on.click={toggle(name)}
   >
     <Avatar name={name} aria-hidden="true"/>
-    <span class="name">{name}</span>
+    <span class="name pinned-name">{name}</span>
   </button>
 }
 
