@@ -8,20 +8,7 @@ It's written in Stet, whose pages are experimental. It has only been tried in Ch
 
     stet run --watch                  # serves the page, and needs Node 22.15 or later
     stet prove --thorough             # proves the claims
-    stet test --thorough --scripts    # runs the tests, some of them in Chromium
-
-## Questions for the owner
-
-**Should "Write off over 90 days" also give up on old unbilled work?** It was asked to clear a client
-out of both *Over 90 days* bands, but SPEC.md says that unbilled work is never counted as lost. That
-rule was kept, so the button writes off unpaid bills only. Old unbilled work stays in its band, and
-the page says how much. In the sample that's $77,563.50 for Lumen Studios and $858.00 for Vantage
-Retail. To give up on such work today, bill it, and write it off on that bill.
-
-**Should the slider stop at a month in which nothing happened?** It never has, and still doesn't. The
-books in the write-off ticket have no record in May, so their slider goes from April to June, though
-two cases speak of May. Those are tested at April's end, at May 31 in the rules, and on the page with a
-payment added in May.
+    stet test --thorough --scripts    # runs the tests, some in Chromium, and test/ with Python 3
 
 ## Using it
 
@@ -71,6 +58,7 @@ payment added in May.
 - Choosing an approver narrows the losses in the bar charts and the tables. It leaves out no work,
   so the reconciliation, the waterfall's bars, the leads and the months stay as they were.
 - A loss is given as a percentage of billed work, so slow billing doesn't flatter anyone.
+- The slider skips a month in which nothing happened.
 - The slider's last stop is the end of the books' last month. If that's still to come, it's today, by
   the device's own date, or else the latest date of any record or change that's later than today. An
   open page moves on at midnight. Earlier stops are always the ends of their months.
@@ -82,14 +70,15 @@ payment added in May.
 ### Saving, and other tabs
 
 - Books are kept only in the browser's storage, so a download is the way to keep them safe. A
-  browser that's killed can lose its last minute of saves, and if two tabs save at the same instant,
-  one change can be lost. There's room for about 5 MB.
+  browser that's killed can lose its last minute of saves. There's room for about 5 MB.
 - Whatever the page shows is either saved, or marked as not saved. The warning stays at the top of the
   window, and of a bill, a draft or the write-off question, and offers a download. It can't be
   dismissed, and goes once the browser has just what's on show.
 - Unsaved books can still be used and downloaded. Each change tries again to save them all.
 - Tabs share one set of books. If another tab alters them while a question is open, or unnoticed,
   what you asked for isn't done, and the page says so.
+- No tab discards a change unless you agree or are told, except when two save at the same instant.
+  Then one change can be lost, and neither tab says so.
 - If another tab saves while this one has unsaved books, the warning says so at once. This tab keeps
   its own, which can still be changed, but saves nothing until you choose: keep these, show the other
   tab's, or open other books. Each asks before it discards anything, and then saving starts again.
@@ -137,8 +126,9 @@ payment added in May.
   used, or there's nothing to write off, the panel says why.
 - It takes all that's owed on each of that client's bills that's over 90 days old, on all of its
   matters, whatever the other filters or the band. Younger bills are untouched.
-- Unbilled work is never written off, however old, since it's never counted as lost. The panel and the
-  question say how much of it is over 90 days old and will stay.
+- The button never writes off unbilled work, however old, since it's never counted as lost. The panel
+  and the question say how much of it is over 90 days old and will stay. To give up on such work, bill
+  it, and write it off on that bill.
 - The question lists the bills in the panel's order, with the total, and all that the client will still
   have outstanding, billed or not. One approver is chosen for them all, starting with the partner in
   charge of the first. Cancelling changes nothing.
@@ -149,6 +139,25 @@ payment added in May.
   asked, nothing is written off, and the page says so.
 - Losses rise, and outstanding money falls, by just the total that you confirmed. No cash, other client
   or earlier month changes.
+
+### Other limits
+
+- A client can't pay what has been written off. A sheet with such a payment is refused until the
+  write-off is removed or redated.
+- One mistyped year, such as 2062, moves the last stop there and ages everything, so the button offers
+  to write off bills that aren't old.
+- A repeated payment row counts twice, with no warning, if that much is still owed.
+- A 0 in a bill's `amount` is a fixed fee of nothing, so all of its work is lost, with no warning.
+- 1.200 is only questioned between semicolons. Between tabs or commas it's read as 1.20.
+- Names that only look the same, as when one has a no-break space, are two clients or people. The
+  button then writes off only the chosen one's bills.
+- A column that the page doesn't use can get a sheet refused: if two have the same heading, or if a
+  heading has two lines in a sheet with semicolons.
+- A download is larger than the sheet that it came from may have been, and can be too large to save.
+- Opening other books, or going back to the sample, drops the open sheet without asking if you've
+  added no changes to it.
+- The ledger's search doesn't find amounts, "Unbilled" or "Fixed fee".
+- The charts have labels but no bars in high-contrast mode, or when printed without backgrounds.
 
 ## The rules, and how they're checked
 
@@ -180,6 +189,8 @@ that you add.
 | A draft is only offered if the books would take it, and the matter's unbilled work is what you were shown. It has just the ticked entries. | drafts |
 | The write-off question lists each of the client's unpaid bills that's over 90 days old, and nothing else. Each is there once, with all that's owed on it, by age and then amount. The total and *Still outstanding* add up to the client's outstanding money. | write_offs |
 | Confirming writes off every listed bill, on the day shown and under the chosen approver, in amounts of at most a billion dollars. Losses rise, and what's owed falls, by just the total. Total cash, unbilled work, other clients' bills and earlier days' events don't change. The proof assumes that no two bills share a number, and that no event is later than the day shown. | write_offs, trials |
+| The slider's last stop is no later than today, unless a record has that date, and no record is later than it. If the books' last month is over, it's that month's end, and otherwise it's today or the latest record's date. | books |
+| Recording an event applies that one event, and never goes through its bill's history again. | bills, books |
 | A filter picks the work that matches one of its choices in each chart that has any. | filters |
 | Each person's row has the losses on their own work, or those that they approved. Either way, the rows add up to all that was lost on that work, at each step. | totals, people |
 | The waterfall has every step, at its own amount, and its bars join up from the first to the last. | steps |
@@ -187,14 +198,17 @@ that you add.
 | A row of the ledger or of a bill's table has its own work's amounts. The ledger leaves out no bill or entry that the filter picks, unless it has none of the money for a chosen step or approver. | ledger, statement |
 | Adding changes, undoing them or opening other books does just what you asked. Undo on a raised bill takes back its last event, or else the bill. | saved |
 | If the books have altered since you saw them, your request does nothing. So it can't discard a change or a sheet that you hadn't seen, or put a change on other books. | saved |
+| When a tab hears what the browser has, its unsaved work stays on show, and with none it shows what it heard. | copies |
+| While a tab has unsaved work and another has saved since, no change or undo makes its books due to be saved. Opening other books, or choosing either tab's, ends that. | copies |
 
-The last two rules are about the books that one tab holds. **It isn't proved that a change gets saved,
-or that a tab knows what another has saved.** After a save has failed, both can go wrong with no
-warning: see bugs 1 and 2 in REVIEWS.md.
+The last four rules are about what one tab holds, given what it has heard from the browser. That it
+reads the browser's copy before and after each save, writes only when that's due, and draws the warning
+whenever the two differ, is only tested.
 
-It's also proved, in app.stet, that *Undo all* and opening other books only discard your changes after
-you've said yes in a dialog. A saved sheet with no changes is replaced without asking. That proof
-relies on Stet's experimental model of pages.
+It's also proved, in app.stet, that *Undo all*, opening other books and choosing between two tabs' only
+discard your changes, or what another tab has saved over unsaved books, after you've said yes in a
+dialog. The compiler checks that nothing else writes to the browser's storage. Both rely on Stet's
+experimental model of pages.
 
 The proofs begin with books that have been read, and end with the values that a view is given. These
 are **only tested**, mostly against a few entries that are worked out by hand in
@@ -223,7 +237,12 @@ site/src/small_firm.tests, waiting_firm.tests and quiet_firm.tests:
   stay as they were, and that the download opens afterward. These are also tried on generated books;
 - the order of listed matters or bills that tie on both age and amount;
 - keeping things in the browser, and that each button passes on the books as you saw them when you
-  pressed it, with two tabs open at once.
+  pressed it, with two tabs open at once. Sessions of random steps, in one tab and in two, are compared
+  with what's stored, and test/large_books.py fills Chromium's own storage;
+- reading the device's date, and that changes are dated at the last stop;
+- that each table's amounts can be brought into view, with long names, at 320 and 1,000 pixels;
+- speed. test/long_bill.py gives a part-paid bill of 5,000 entries and 1,000 cuts ten seconds to open,
+  reload, take a change or undo one. Each takes about a second.
 
 Four things are **checked at run time**, and stop the code instead of giving a wrong figure: that no
 sum overflows, that a bill's events still fit each time that they're replayed, that the bill for a
@@ -234,10 +253,11 @@ balance that's being aged is in the books, and that what's being written off is 
 A sheet has one row for each record, in any order, except that a bill's events on the same day
 happen in the sheet's order. Dates are written as 2026-03-31, and numbers with a decimal point.
 Between semicolons, 1.200 and 1,200 could each mean two things, so they count as mistakes. A sheet
-with a mistake is refused, and the page says what's wrong. Any row but a bill's may have a `note`.
-Any other cell is left out of the books, and the page lists those that have something in them.
-Such cells never get a sheet refused. But a payment, a general cut or a write-off that names an
-`entry` is a mistake, since it would be shared and not go to that entry.
+that breaks these rules is refused, and the page says what's wrong. Any row but a bill's may have a `note`.
+Any other cell is left out of the books, and the page lists those that have something in them. But
+a payment, a general cut or a write-off that names an `entry` is a mistake, since it would be shared
+and not go to that entry. Some mistakes aren't noticed, and some good sheets are refused: see
+*Other limits*.
 
 The download has a ' before each date and id, so that a spreadsheet won't rewrite it. The page
 ignores that mark. Keep it on any date that you add in Excel, as in `'2026-03-31`.
@@ -251,8 +271,9 @@ ignores that mark. Keep it on any date that you add in Excel, as in `'2026-03-31
 | payment | date, bill, amount | |
 
 Seniority is Partner, Senior associate, Associate, Trainee or Paralegal. An entry has up to 24
-hours, at a standard rate from $1 to $100,000, and its agreed rate can't be higher than that. A bill
-is for one matter, and an amount can be up to a billion dollars.
+hours, with at most two decimals, so 0.25 is read and 0.125 is a mistake. Its standard rate is from $1
+to $100,000, and its agreed rate can't be higher than that. A bill is for one matter, and an amount
+can be up to a billion dollars.
 
 ## The code
 
