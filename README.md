@@ -153,7 +153,7 @@ It's written in Stet, whose pages are experimental. It has only been tried in Ch
   button then writes off only the chosen one's bills.
 - A column that the page doesn't use can get a sheet refused: if two have the same heading, or if a
   heading has two lines in a sheet with semicolons.
-- A download is larger than the sheet that it came from may have been, and can be too large to save.
+- A download can be larger than the sheet that it came from, and then too large to save when opened.
 - Opening other books, or going back to the sample, drops the open sheet without asking if you've
   added no changes to it.
 - The ledger's search doesn't find amounts, "Unbilled" or "Fixed fee".
@@ -239,7 +239,7 @@ site/src/small_firm.tests, waiting_firm.tests and quiet_firm.tests:
 - keeping things in the browser, and that each button passes on the books as you saw them when you
   pressed it, with two tabs open at once. Sessions of random steps, in one tab and in two, are compared
   with what's stored, and test/large_books.py fills Chromium's own storage;
-- reading the device's date, and that changes are dated at the last stop;
+- reading the device's date, listing the records' dates, and that changes are dated at the last stop;
 - that each table's amounts can be brought into view, with long names, at 320 and 1,000 pixels;
 - speed. test/long_bill.py gives a part-paid bill of 5,000 entries and 1,000 cuts ten seconds to open,
   reload, take a change or undo one. Each takes about a second.

@@ -27,6 +27,7 @@ claim before library.save(request, seen) {
     or dialog.confirm returned true
 }
 
+// Nothing goes around that by writing to the browser's storage itself.
 claim never uses Storage.set except [library.save]
 
 view Page() {

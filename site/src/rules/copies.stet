@@ -42,6 +42,7 @@ pub fn Copies.hear(edit self, stored: Saved) {
 
 // `seen` is how things stood when the reader asked, and so what any question was about.
 pub fn Copies.grant(edit self, request: Request, seen: Copies) fails Outdated {
+  spec chooses_books = request is :open(_) | :keep(_)
   claim succeeds == (old self == seen)
   claim if fails { self == old self }
   claim @stored == old @stored
@@ -51,18 +52,17 @@ pub fn Copies.grant(edit self, request: Request, seen: Copies) fails Outdated {
   claim if succeeds {
     any asked: Saved {
       saved.is_carried_out(old @shown, asked, request)
-        and @shown
-          == if asked == old @known and not request.replaces_all() { @stored } else { asked }
+        and @shown == if asked == old @known and not chooses_books { @stored } else { asked }
     }
   }
 
   // No change or undo can be written over another tab's work, and choosing books always can.
-  claim if (old self).has_clash() and not request.replaces_all() { not @is_due() }
-  claim if succeeds and (request.replaces_all() or not (old self).has_clash()) { not @has_clash() }
+  claim if (old self).has_clash() and not chooses_books { not @is_due() }
+  claim if succeeds and (chooses_books or not (old self).has_clash()) { not @has_clash() }
 
   if self != seen { fail Outdated {} }
   @shown.grant(request, seen.shown)
-  if request.replaces_all() { @known = @stored }
+  if request is :open(_) | :keep(_) { @known = @stored }
   if @shown == @known { @shown = @stored }
   if @shown == @stored { @known = @stored }
 }

@@ -23,8 +23,6 @@ pub type Request =
   | open(Sheet?)
   | keep(Saved)
 
-pub fn Request.replaces_all(self) -> Bool { self is :open(_) | :keep(_) }
-
 pub data Outdated {}
 
 pub fn Saved.change_count(self) -> Int { @trials.size + @raised.sum(bill => bill.change_count()) }

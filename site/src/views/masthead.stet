@@ -66,7 +66,10 @@ fn switch_to(sheet: Sheet?) {
 fn question(seen: Copies) -> (Text, Text) {
   theirs =
     "Another tab has changed the books. To keep its changes, download them from that tab first."
-  if seen.shown.change_count() == 0 { return ("Discard the other tab's changes?", theirs) }
+  if seen.shown.change_count() == 0 {
+    return ("Discard the other tab's changes?", "{theirs} What's unsaved here will go too.")
+  }
+
   yours = if library.sheet_problem is none {
     "They belong to the books that are open now. To keep them, download those first."
   } else {
