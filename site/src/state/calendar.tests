@@ -3,7 +3,7 @@ import clock { FakeClock }
 import json
 import test_tabs { BrowserTab, css, open_blank_tab, open_tab, wait }
 import time
-import ../pages { cash, choose_bar, choose_file, open_sheet, pay, table_rows }
+import ../pages { cash, choose_bar, choose_file, open_sheet, pay, reconciliation, table_rows }
 import ../quiet_firm { quiet_firm }
 import ../rules/events { Event }
 import ../rules/helpers { day }
@@ -84,6 +84,25 @@ test "today is the device's own, and a page that's left open moves on at its mid
   pay(tab, "B3", "10")
   expect as_of(tab) == "Jun 21, 2026"
   expect tab.texts(css(".history li")).has("Payment −$10.00 Jun 21, 2026 · Added by you")
+}
+
+test "write-offs that are confirmed after midnight have the date that the question gave"
+    with Clock = clock_at("2026-06-29T18:29:00Z") {
+  set_time_limit(120s)
+  tab = open_blank_tab()
+  tab.set_time_zone("Asia/Kolkata")
+  tab.visit("/")
+  choose_file(tab, quiet_firm)
+  choose_bar(tab, "client", "Acme")
+  tab.click(ask)
+  expect question(tab) == ["B1 | Lease · Pat | 121 | $400.00", "$400.00", "$900.00"]
+  wait(2m)
+  tab.click("Write them off")
+  expect reconciliation(tab) == "$1,700.00 $0.00 $400.00 $900.00 $400.00"
+  expect as_of(tab) == "Jun 30, 2026"
+  expect tab.is_visible("Acme owes $500.00 on bills over 90 days old.")
+  tab.click("Open bill B1")
+  expect tab.texts(css(".history li")).has("Write-off −$400.00 Jun 29, 2026 · Pat · Added by you")
 }
 
 test "a change that's dated later than today holds the last stop, until it's undone"

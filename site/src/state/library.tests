@@ -1,6 +1,6 @@
 import json
 import test_tabs { BrowserTab, css, open_blank_tab, open_tab }
-import ../pages { add_cut, choose_file, open_small_firm, reconciliation }
+import ../pages { add_cut, choose_bar, choose_file, open_small_firm, reconciliation }
 import ../small_firm { small_firm }
 
 with test_tabs
@@ -101,4 +101,18 @@ test "whatever is wrong with what's saved, it and the sample leave no mark on ea
   // If it isn't even a Saved, the storage library moves it aside before the next save.
   key = if json.try_decode<Saved>(damaged) is none { "books.unread" } else { "books" }
   expect tab.stored(:local, key) == damaged
+}
+
+test "a sheet that can't be read is the reason given for refusing a change, even in the past" {
+  set_time_limit(120s)
+  remedy = "first open other books, or go back to the sample."
+  tab = open_stored(with_sheet("nonsense", ""))
+  tab.type("As of", "10")
+  expect tab.texts(css(".day")) == ["As of Nov 30, 2026"]
+  expect tab.texts(css("#ages .why, #write-off-hint"))
+    == ["To raise a bill, {remedy}", "Choose one client to write off its old bills."]
+  choose_bar(tab, "client", "Calder Shipping")
+  expect tab.texts(css("#write-off-hint")) == ["To write anything off, {remedy}"]
+  tab.click("Open unpaid bill B-069")
+  expect tab.count(css("dialog form")) == 0 and tab.is_visible("To try a change, {remedy}")
 }

@@ -1,7 +1,8 @@
 // Bills that a reader has raised, as they're kept in the browser.
 import json
 import test_tabs { BrowserTab, css, open_blank_tab }
-import ../pages { add_cut, bands, choose_file, reconciliation }
+import ../pages { add_cut, bands, choose_bar, choose_file, reconciliation }
+import ../quiet_firm { quiet_firm, with_old_work }
 import ../rules/bills { Terms }
 import ../rules/events { Event }
 import ../rules/helpers { day }
@@ -39,6 +40,20 @@ test "what was saved before bills could be raised still opens" {
   sheet = json.encode(Sheet { name: "a.csv", text: waiting_firm })
   tab = open_saved("\{\"sheet\":{sheet},\"trials\":[{trial}]}")
   expect reconciliation(tab) == "$2,300.00 $0.00 $0.00 $1,899.00 $401.00"
+}
+
+test "a raised bill and its payment are read and written in the form that's already in browsers" {
+  set_time_limit(120s)
+  raised = `[{"terms":{"number":"B5","issued":"2026-06-30","basis":"hourly","agreed_by":"Pat"},"entries":["T6"],"events":[{"date":"2026-06-30","action":"payment","cents":4000,"note":"Added by you"}]}]`
+  sheet = json.encode(Sheet { name: "a.csv", text: quiet_firm })
+  tab = open_saved("\{\"sheet\":{sheet},\"trials\":[],\"raised\":{raised}}")
+  expect notice(tab) == "You've added 2 changes to these books."
+  expect reconciliation(tab) == "$2,400.00 $0.00 $0.00 $1,960.00 $440.00"
+
+  add_cut(tab, "B3", "1")
+  cut = `{"bill":"B3","event":{"date":"2026-06-30","action":{"general_cut":"Pat"},"cents":100,"note":"Added by you"}}`
+  expect tab.stored(:local, "books")
+    == "\{\"sheet\":{sheet},\"trials\":[{cut}],\"raised\":{raised}}"
 }
 
 test "a raised bill says who added it, and undo takes back its changes and then the bill" {
@@ -121,4 +136,18 @@ test "bills on a sheet that can't be read aren't raised in the sample" {
   set_time_limit(120s)
   tab = open_saved(saved_with([hourly("X", ["T-2003"])], text: "nonsense"))
   expect tab.texts(css("#unbilled h3")) == ["Unbilled work $580,730.00"] and notice(tab) == ""
+}
+
+test "write-offs go on the right raised bill, even if another tab has only just put it back" {
+  set_time_limit(120s)
+  terms = Terms { number: "B5", issued: day("2026-03-31"), basis: :hourly, agreed_by: "Pat" }
+  saved = saved_with([Raised { terms, entries: ["T7"] }], text: with_old_work)
+  tab = open_saved(saved)
+  choose_bar(tab, "client", "Acme")
+  tab.click("Write off over 90 days")
+  tab.store(:local, "books", saved_with([], text: with_old_work))
+  tab.store(:local, "books", saved, is_heard: false)
+  tab.click("Write them off")
+  expect reconciliation(tab) == "$1,900.00 $0.00 $1,100.00 $400.00 $400.00"
+  expect notice(tab) == "You've added 4 changes to these books."
 }

@@ -1,6 +1,6 @@
 // What the page does when the browser won't keep the books.
 import test_tabs { BrowserTab, css, open_tab }
-import ../pages { cash, choose_bar, choose_file, open_sheet, pay, reconciliation }
+import ../pages { cash, choose_bar, choose_file, open_sheet, pay, reconciliation, table_rows }
 import ../quiet_firm { quiet_firm }
 
 with test_tabs
@@ -170,4 +170,45 @@ test "what's on show isn't passed off as saved once the browser's copy has been 
   tab.set_storage_full(true)
   choose_file(tab, quiet_firm)
   expect is_warned(tab) and tab.count(css(".alert")) == 1
+}
+
+test "a raised bill and its payment are kept over another tab's, which can then undo them" {
+  set_time_limit(120s)
+  (first, second) = (open_sheet(quiet_firm), open_tab("/"))
+  first.set_storage_full(true)
+  first.click("Bill Acme: Lease, led by Pat")
+  first.click("Raise the bill")
+  first.click("Close")
+  pay(first, "B5", "40")
+  first.click("Close")
+  first.set_storage_full(false)
+  pay(second, "B2", "200")
+  first.click("Keep these")
+  first.click("Discard")
+
+  second.reload()
+  expect second.is_visible("You've added 2 changes to these books.") and cash(second) == "$440.00"
+  expect table_rows(second, "unpaid").has("B5 | Acme Lease · Pat | 0 | $60.00")
+  expect table_rows(second, "unpaid").has("B2 | Acme Claim · Quinn | 91 | $500.00")
+  second.click("Open bill B5")
+  for _ in 0..2 { second.click("Undo your last change") }
+  for tab in [first, second] {
+    expect cash(tab) == "$400.00" and tab.count(css("#changes")) == 0
+    expect tab.texts(css("#unbilled h3")) == ["Unbilled work $100.00"]
+  }
+}
+
+test "undoing all that wasn't saved brings in the other tab's books, with no question" {
+  set_time_limit(120s)
+  (first, second) = (open_sheet(quiet_firm), open_tab("/"))
+  first.set_storage_full(true)
+  pay(first, "B3", "10")
+  first.set_storage_full(false)
+  pay(second, "B2", "200")
+  expect cash(first) == "$410.00"
+  expect first.has_text(css("dialog .unsaved"), "Another tab has changed the books")
+  first.click("Undo your last change")
+  first.click("Close")
+  expect cash(first) == "$600.00" and first.is_visible("You've added 1 change to these books.")
+  expect first.count(css("dialog, .unsaved")) == 0
 }

@@ -2,6 +2,7 @@ import test_tabs { BrowserTab, css, open_tab }
 import ../pages {
   bands, choose_band, choose_bar, choose_file, open_sheet, reconciliation, table_rows,
 }
+import ../quiet_firm { quiet_firm }
 import ../waiting_firm { waiting_firm }
 
 with test_tabs
@@ -198,6 +199,24 @@ test "raised bills are cut and paid, outlast a reload and a download, and are un
   tab.click("Undo them")
   expect reconciliation(tab) == untouched and unpaid(tab) == ["B1 | 61 | $400.00"]
   expect bands(tab, "unbilled") == "$400.00 $800.00 $200.00 $100.00"
+}
+
+test "raised bills are downloaded by date and number, and listed by age and amount" {
+  set_time_limit(120s)
+  tab = open_sheet("{quiet_firm}\ntime,2026-06-09,,T7,Acme,Lease,Pat,Bo,Associate,Advice,2,100,,")
+  for number in ["B9", "B10"] {
+    tab.click(bill_acme)
+    if number == "B9" { tab.click("Bill T6, Ann") }
+    tab.type("Bill number", number)
+    tab.click("Raise the bill")
+    tab.click("Close")
+  }
+
+  tab.click("Download CSV")
+  rows = tab.downloads()[0].text().replace("\"", "").lines().map(row => row.split(',').list())
+  expect rows.filter(cells => cells[0] == "bill").map(cells => Text(cells[2])).join(" ")
+    == "'B1 'B4 'B2 'B3 'B10 'B9"
+  expect tab.texts(css("#unpaid tbody .link")) == ["B4", "B1", "B2", "B3", "B9", "B10"]
 }
 
 test "two tabs can't both bill the same work, even if one hasn't heard of the other's bill" {
