@@ -21,8 +21,7 @@ import ./views/waterfall { Waterfall }
 // No handler discards all of a reader's changes without asking, by itself or with their books, or
 // replaces what another tab has saved and this one hasn't shown.
 claim before library.save(request, seen) {
-  request is :add(_) | :undo_last(_) | :raise(_) | :add_to_raised(_, _) | :undo_on_raised(_)
-    or request is :add_all(_, _)
+  request is :add(_) | :raise(_) | :undo(_)
     or (seen.shown.trials.is_empty() and seen.shown.raised.is_empty() and not seen.has_clash())
     or dialog.confirm returned true
 }

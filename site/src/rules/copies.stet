@@ -1,5 +1,6 @@
 // The books that one tab shows, beside those that the browser has. They differ once a save fails.
-import ./saved { Outdated, Request, Saved }
+import ./raising { Places }
+import ./saved { Request, Saved }
 
 // `known` is the latest of the stored books that this tab has shown, or has been told to replace.
 pub type Copies { pub readonly shown: Saved, pub readonly stored: Saved, known: Saved }
@@ -40,9 +41,15 @@ pub fn Copies.hear(edit self, stored: Saved) {
   if @shown == stored { @known = stored }
 }
 
-// `seen` is how things stood when the reader asked, and so what any question was about.
-pub fn Copies.grant(edit self, request: Request, seen: Copies) fails Outdated {
+pub data Outdated {}
+
+// `seen` is how things stood when the reader asked, and so what any question was about. `places`
+// are those of the books on show.
+pub fn Copies.grant(edit self, request: Request, seen: Copies, places: Places) fails Outdated {
   spec chooses_books = request is :open(_) | :keep(_)
+
+  // If anything has altered since, nothing is done. So nobody loses a sheet or a change that the
+  // reader hadn't seen, and a change only goes on the books that it was made for.
   claim succeeds == (old self == seen)
   claim if fails { self == old self }
   claim @stored == old @stored
@@ -51,7 +58,7 @@ pub fn Copies.grant(edit self, request: Request, seen: Copies) fails Outdated {
   // work, the tab catches up with the other.
   claim if succeeds {
     any asked: Saved {
-      saved.is_carried_out(old @shown, asked, request)
+      saved.is_carried_out(old @shown, asked, request, places)
         and @shown == if asked == old @known and not chooses_books { @stored } else { asked }
     }
   }
@@ -61,7 +68,7 @@ pub fn Copies.grant(edit self, request: Request, seen: Copies) fails Outdated {
   claim if succeeds and (chooses_books or not (old self).has_clash()) { not @has_clash() }
 
   if self != seen { fail Outdated {} }
-  @shown.grant(request, seen.shown)
+  @shown.carry_out(request, places)
   if request is :open(_) | :keep(_) { @known = @stored }
   if @shown == @known { @shown = @stored }
   if @shown == @stored { @known = @stored }

@@ -124,9 +124,13 @@ pub fn raise(edit books: Books, terms: Terms, ids: [Text]) fails Obstacle {
   }
 }
 
-// `places` says where each bill that was raised is in the saved list, by its number. The others are
-// `left_out`, and `misfits` counts the changes that no longer fit a bill which still does.
-pub data Outcome { places: Map<Text, Int> = Map(), left_out: List<Raised> = [], misfits: Int = 0 }
+// Which of the books' bills the reader raised, by number, and where each is in the saved list. The
+// number alone can't say, since a saved bill that was left out may have another bill's.
+pub type Places = Map<Text, Int>
+
+// The saved bills that no longer fit are `left_out`, and `misfits` counts the changes that no
+// longer fit a bill which still does.
+pub data Outcome { places: Places = Map(), left_out: List<Raised> = [], misfits: Int = 0 }
 
 spec fn is_made_from(bill: Bill, raised: Raised) -> Bool {
   raised.terms == bill.terms and every event in bill.events { raised.events.has(event) }

@@ -2,7 +2,7 @@
 import json { Json }
 import ./books { Books }
 import ./events { Event }
-import ./raising { Outcome, Raised, raise_all }
+import ./raising { Outcome, Places, Raised, raise_all }
 import ./trials { Trial, amend }
 
 pub data Sheet is Json { name: Text, text: Text }
@@ -10,22 +10,22 @@ pub data Sheet is Json { name: Text, text: Text }
 // `trials` are the changes to the sheet's own bills, or to the sample's.
 pub data Saved is Json { sheet: Sheet? = none, trials: List<Trial> = [], raised: List<Raised> = [] }
 
-// A raised bill is known by its place in the list, and `places` has those by number. To open none
-// is to go back to the sample, and to keep some books is to choose between two tabs' copies.
+// To undo is to take back one bill's latest change. To open none is to go back to the sample, and
+// to keep some books is to choose between two tabs' copies.
 pub type Request =
-  | add(Trial)
-  | add_all(trials: List<Trial>, places: Map<Text, Int>)
-  | undo_last(bill: Text)
+  | add(List<Trial>)
   | raise(Raised)
-  | add_to_raised(place: Int, event: Event)
-  | undo_on_raised(place: Int)
+  | undo(bill: Text)
   | undo_all
   | open(Sheet?)
   | keep(Saved)
 
-pub data Outdated {}
-
 pub fn Saved.change_count(self) -> Int { @trials.size + @raised.sum(bill => bill.change_count()) }
+
+pub fn Saved.change_count_on(self, bill: Str, places: Places) -> Int {
+  at = places.get(bill) else return @trials.count(trial => trial.bill == bill)
+  @raised[at].change_count()
+}
 
 // The books with the reader's changes, and what became of those.
 pub data Changed { books: Books, raised: Outcome, misfits: Int }
@@ -38,108 +38,70 @@ pub fn Saved.applied_to(self, books: Books) -> Changed {
   Changed { books: take amended.books, raised, misfits }
 }
 
-spec fn Saved.copies_of(self, trial: Trial) -> Int { @trials.count(it => it == trial) }
-
-// Only a bill at a given place changes. Undo takes its last change, or else the bill itself.
-spec fn has_right_bills(was: [Raised], now: [Raised], request: Request) -> Bool {
+// What each request has to do, and all that it may.
+pub spec fn is_carried_out(was: Saved, now: Saved, request: Request, places: Places) -> Bool {
   match request {
-    :add(_) | :undo_last(_) => now == was
-    :add_all(trials, places) => has_own_events(was, now, trials, places)
-    :raise(bill) => now == was + [bill]
-    :add_to_raised(at, event) => has_only_new_events(was, now, at, was[at].events + [event])
-    :undo_on_raised(at) => if was[at].events.is_empty() {
-      now == was[..at] + was[at + 1..]
-    } else {
-      has_only_new_events(was, now, at, was[at].events[..was[at].events.size - 1])
+    :add(trials) => now.sheet == was.sheet and has_added(was, now, trials, places)
+    :raise(bill) =>
+      now.sheet == was.sheet and now.trials == was.trials and now.raised == was.raised + [bill]
+    :undo(bill) => now.sheet == was.sheet
+      and if places.get(bill) is some(at) {
+        now.trials == was.trials and has_undone_raised(was.raised, now.raised, at)
+      } else {
+        now.raised == was.raised and has_undone_last(was.trials, now.trials, bill)
+      }
+    :undo_all => now.sheet == was.sheet and now.trials.is_empty() and now.raised.is_empty()
+    :open(sheet) => now.sheet == sheet and now.trials.is_empty() and now.raised.is_empty()
+    :keep(kept) => now == kept
+  }
+}
+
+// Each goes with its raised bill, or else with the changes to the books' own bills.
+spec fn has_added(was: Saved, now: Saved, trials: [Trial], places: Places) -> Bool {
+  now.trials == was.trials + trials.filter(trial => not places.has(trial.bill))
+    and now.raised.size == was.raised.size
+    and every i, bill in was.raised {
+      own = trials.filter(trial => places.get(trial.bill) == i)
+      has_events(bill, now.raised[i], bill.events + own.map(trial => trial.event))
     }
-    :undo_all | :open(_) => now.is_empty()
-    :keep(kept) => now == kept.raised
-  }
 }
 
-spec fn has_only_new_events(was: [Raised], now: [Raised], at: Int, events: [Event]) -> Bool {
+spec fn has_undone_last(was: [Trial], now: [Trial], bill: Str) -> Bool {
+  at = was.find_last_where(trial => trial.bill == bill) else return now == was
+  now == was[..at] + was[at + 1..]
+}
+
+// The bill at that place has lost its last event, or has gone if it had none.
+spec fn has_undone_raised(was: [Raised], now: [Raised], at: Int) -> Bool {
+  if was[at].events.is_empty() { return now == was[..at] + was[at + 1..] }
   now.size == was.size and every i, bill in was {
-    now[i].terms == bill.terms
-      and now[i].entries == bill.entries
-      and now[i].events == if i == at { events } else { bill.events[..] }
+    kept = if i == at { bill.events[..bill.events.size - 1] } else { bill.events[..] }
+    has_events(bill, now[i], kept)
   }
 }
 
-spec fn has_own_events(
-  was: [Raised],
-  now: [Raised],
-  trials: [Trial],
-  places: Map<Text, Int>,
-) -> Bool {
-  now.size == was.size and every i, bill in was {
-    own = trials.filter(trial => places.get(trial.bill) == i)
-    now[i].terms == bill.terms
-      and now[i].entries == bill.entries
-      and now[i].events == bill.events + own.map(trial => trial.event)
-  }
+spec fn has_events(was: Raised, now: Raised, events: [Event]) -> Bool {
+  now.terms == was.terms and now.entries == was.entries and now.events == events
 }
 
-spec fn is_granted(was: Saved, now: Saved, request: Request) -> Bool {
-  sheet = match request {
-    :open(opened) => opened
-    :keep(kept) => kept.sheet
-    else => was.sheet
-  }
+// Whether a request may be granted is for `Copies.grant` to say.
+pub fn Saved.carry_out(edit self, request: Request, places: Places) {
+  claim is_carried_out(old self, self, request, places)
 
-  now.sheet == sheet and match request {
-    :add(trial) => now.trials == was.trials + [trial]
-    :add_all(trials, places) =>
-      now.trials == was.trials + trials.filter(trial => not places.has(trial.bill))
-    :undo_last(bill) => if was.trials.find_last_where(trial => trial.bill == bill) is some(at) {
-      now.trials == was.trials[..at] + was.trials[at + 1..]
-    } else {
-      now.trials == was.trials
-    }
-    :raise(_) | :add_to_raised(_, _) | :undo_on_raised(_) => now.trials == was.trials
-    :undo_all | :open(_) => now.trials.is_empty()
-    :keep(kept) => now.trials == kept.trials
-  }
-}
-
-pub spec fn is_carried_out(was: Saved, now: Saved, request: Request) -> Bool {
-  is_granted(was, now, request) and has_right_bills(was.raised, now.raised, request)
-}
-
-// `seen` is what the reader had in front of them when they asked. Another tab may have saved since.
-pub fn Saved.grant(edit self, request: Request, seen: Saved) fails Outdated {
-  claim if old self == seen { succeeds }
-  claim if fails { self == old self } else { is_granted(old self, self, request) }
-  claim if succeeds { has_right_bills(old @raised, @raised, request) }
-
-  // Nobody loses a sheet or a change that the reader hadn't seen.
-  claim @sheet == old @sheet or old @sheet == seen.sheet
-  claim every trial: Trial {
-    (old self).copies_of(trial) - @copies_of(trial) <= seen.copies_of(trial)
-  }
-
-  claim every bill in old @raised { @raised.has(bill) or seen.raised.has(bill) }
-
-  // A change only goes on the books that it was made for.
-  claim if succeeds and request is :add(_) | :add_all(_, _) | :raise(_) | :add_to_raised(_, _) {
-    @sheet == seen.sheet and old @raised == seen.raised
-  }
-
-  if self != seen { fail Outdated {} }
   match request {
-    :add(trial) => @trials.push(trial)
-    :add_all(trials, places) => for trial in trials {
-      if places.get(trial.bill) is some(place) {
-        @raised[place].events.push(trial.event)
+    :add(trials) => for trial in trials {
+      if places.get(trial.bill) is some(at) {
+        @raised[at].events.push(trial.event)
       } else {
         @trials.push(trial)
       }
     }
-    :undo_last(bill) => if @trials.find_last_where(trial => trial.bill == bill) is some(at) {
+    :raise(bill) => @raised.push(bill)
+    :undo(bill) => if places.get(bill) is some(at) {
+      if @raised[at].events.pop() is none { _ = @raised.remove(at) }
+    } else if @trials.find_last_where(trial => trial.bill == bill) is some(at) {
       _ = @trials.remove(at)
     }
-    :raise(bill) => @raised.push(bill)
-    :add_to_raised(place, event) => @raised[place].events.push(event)
-    :undo_on_raised(place) => if @raised[place].events.pop() is none { _ = @raised.remove(place) }
     :undo_all => self = Saved { sheet: @sheet }
     :open(sheet) => self = Saved { sheet }
     :keep(kept) => self = kept

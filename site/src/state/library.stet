@@ -4,9 +4,8 @@ import storage
 import widgets/toasts
 import ../rules/books { Books }
 import ../rules/copies { Copies }
-import ../rules/events { Event }
 import ../rules/saved { Request, Saved, Sheet }
-import ../rules/trials { Trial, partners }
+import ../rules/trials { partners }
 import ../sample/year { sample_books }
 import ../sheet/reading { read_books }
 import ../sheet/unused { Unused, unused_cells }
@@ -49,32 +48,16 @@ pub live books = @changed.books
 pub live approvers = partners(@books)
 pub live misfits = @changed.misfits
 pub live bills_left_out = @changed.raised.left_out
-pub live raised_places = @changed.raised.places
+live places = @changed.raised.places
 
-pub fn is_raised(bill: Str) -> Bool { @changed.raised.places.has(bill) }
+pub fn is_raised(bill: Str) -> Bool { @places.has(bill) }
 
-pub fn change_count_on(bill: Str) -> Int {
-  place =
-    @changed.raised.places.get(bill) else return @counted.trials.count(trial => trial.bill == bill)
-  @counted.raised[place].change_count()
-}
-
-// Returns false if nothing was done.
-pub fn add(bill: Str, event: Event) -> Bool {
-  place = @changed.raised.places.get(bill) else return save(:add(Trial { bill, event }), @copies)
-  save(:add_to_raised(place, event), @copies)
-}
-
-// Takes back the bill's latest change, which for a raised bill may be the bill itself.
-pub fn undo_on(bill: Str) {
-  place = @changed.raised.places.get(bill)
-  _ = save(if place is some(at) { :undo_on_raised(at) } else { :undo_last(bill) }, @copies)
-}
+pub fn change_count_on(bill: Str) -> Int { @counted.change_count_on(bill, @places) }
 
 // Returns false if nothing was done. What can't be saved is still done, in this tab alone.
 pub fn save(request: Request, seen: Copies) -> Bool {
   catch_up()
-  @copies.grant(request, seen) catch _ {
+  @copies.grant(request, seen, @places) catch _ {
     toasts.show("Another tab has changed the books, so that wasn't done.", kind: :warning)
     return false
   }

@@ -4,7 +4,7 @@ import ../rules/bills { Bill }
 import ../rules/events { total_owed }
 import ../rules/figures { money, short_date }
 import ../rules/statement { Item, history }
-import ../rules/trials { preview }
+import ../rules/trials { Trial, preview }
 import ../state/calendar
 import ../state/library
 import ./bill_lines { BillLines }
@@ -22,7 +22,8 @@ pub view BillDialog(bill: Bill, on.close) {
 
   fn add() {
     :ready(event, _, _) = @outcome else return
-    if library.add(bill.terms.number, event) { @answers.amount = "" }
+    trial = Trial { bill: bill.terms.number, event }
+    if library.save(:add([trial]), library.copies) { @answers.amount = "" }
   }
 
   <Dialog class="bill" aria-label="Bill {bill.terms.number}" on.close={on.close()}>
@@ -35,7 +36,7 @@ pub view BillDialog(bill: Bill, on.close) {
         <button
           class="end"
           aria-label="Undo your last change"
-          on.click={library.undo_on(bill.terms.number)}
+          on.click={_ = library.save(:undo(bill.terms.number), library.copies)}
         >
           <Icon name={icons.undo_2}/>"Undo"
         </button>

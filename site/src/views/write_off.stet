@@ -21,7 +21,7 @@ const columns: List<Column> = [
 type Offer = blocked(reason: Text) | ready(OldMoney)
 
 // It doesn't follow the books, so what's confirmed is what was shown, whatever another tab does.
-data Question { found: OldMoney, approvers: List<Text>, places: Map<Text, Int>, seen: Copies }
+data Question { found: OldMoney, approvers: List<Text>, seen: Copies }
 
 live clients = dashboard.filter.choices.filter(choice => choice.dimension == :client)
 
@@ -52,18 +52,13 @@ pub view WriteOff() {
 
   fn ask() {
     :ready(found) = @offer else return
-    @question = Question {
-      found,
-      approvers: library.approvers,
-      places: library.raised_places,
-      seen: library.copies,
-    }
+    @question = Question { found, approvers: library.approvers, seen: library.copies }
   }
 
   fn confirm(approver: Str) {
     asked = @question.take() else return
     trials = write_offs(asked.found.unpaid, asked.found.day, approver)
-    _ = library.save(:add_all(trials, asked.places), asked.seen)
+    _ = library.save(:add(trials), asked.seen)
 
     // The focus can't go back to the button once it has nothing to write off.
     Window.focus("write-off")
