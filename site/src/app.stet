@@ -2,7 +2,7 @@ import widgets/dialog { ConfirmDialog }
 import widgets/toasts { ToastList }
 import widgets/tooltips { Tooltips }
 import ./state/dashboard
-import ./state/library
+import ./state/saving
 import ./views/ages { Ages }
 import ./views/bill_dialog { BillDialog }
 import ./views/charts { Charts }
@@ -20,14 +20,14 @@ import ./views/waterfall { Waterfall }
 
 // No handler discards all of a reader's changes without asking, by itself or with their books, or
 // replaces what another tab has saved and this one hasn't shown.
-claim before library.save(request, seen) {
+claim before saving.save(request, seen, _) {
   request is :add(_) | :raise(_) | :undo(_)
     or (seen.shown.trials.is_empty() and seen.shown.raised.is_empty() and not seen.has_clash())
     or dialog.confirm returned true
 }
 
 // Nothing goes around that by writing to the browser's storage itself.
-claim never uses Storage.set except [library.save]
+claim never uses Storage.set except [saving.save]
 
 view Page() {
   <Masthead/>

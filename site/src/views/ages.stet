@@ -4,6 +4,7 @@ import ../rules/ages { Band, Waiting, by_band, rows, unbilled_work, unpaid_balan
 import ../rules/figures { money, percent_of }
 import ../state/calendar
 import ../state/dashboard
+import ../state/editing
 import ../state/library
 import ./write_off { WriteOff }
 
@@ -13,8 +14,6 @@ table Stage | title: Str      | color: Literal  | nothing: Str {
 }
 
 const first_page = Query { page_size: 10 }
-
-live can_bill = library.sheet_problem is none and calendar.is_at_end
 
 pub view Ages() {
   live unbilled = unbilled_work(dashboard.trails, calendar.day)
@@ -28,12 +27,12 @@ pub view Ages() {
           "Work ages from its own date, and a balance from its bill's. Choose a band to narrow its list."
         </p>
       </hgroup>
-      if library.sheet_problem is not none {
-        <p class="muted why">
+      match editing.lock {
+        :unlocked => {}
+        :unreadable_sheet => <p class="muted why">
           "To raise a bill, first open other books, or go back to the sample."
         </p>
-      } else if not calendar.is_at_end {
-        <p class="muted why">
+        :past => <p class="muted why">
           "You're looking at the past, where no bill can be raised. "
           <button class="link" on.click={calendar.go_to_end()}>"Show the latest month"</button>
         </p>
@@ -137,7 +136,7 @@ view Cell(row: Waiting, field: Str) {
     "actions" => <button
       class="small"
       aria-label="Bill {row.matter.client}: {row.matter.title}, led by {row.matter.partner}"
-      disabled={not @can_bill}
+      disabled={editing.lock != :unlocked}
       on.click={dashboard.open_draft(row.matter)}
     >
       "Bill"

@@ -6,7 +6,9 @@ import ../rules/figures { money, short_date }
 import ../rules/statement { Item, history }
 import ../rules/trials { Trial, preview }
 import ../state/calendar
+import ../state/editing
 import ../state/library
+import ../state/saving
 import ./bill_lines { BillLines }
 import ./trial_form { Answers, TrialForm }
 import ./unsaved { Unsaved }
@@ -23,7 +25,7 @@ pub view BillDialog(bill: Bill, on.close) {
   fn add() {
     :ready(event, _, _) = @outcome else return
     trial = Trial { bill: bill.terms.number, event }
-    if library.save(:add([trial]), library.copies) { @answers.amount = "" }
+    if editing.submit(:add([trial]), saving.copies) { @answers.amount = "" }
   }
 
   <Dialog class="bill" aria-label="Bill {bill.terms.number}" on.close={on.close()}>
@@ -32,11 +34,11 @@ pub view BillDialog(bill: Bill, on.close) {
         <h2>"{bill.matter().client}: {bill.matter().title}"</h2>
         <p>"Bill {bill.terms.number} in full, issued {short_date(bill.terms.issued)}"</p>
       </hgroup>
-      if @added_count > 0 and calendar.is_at_end {
+      if @added_count > 0 and editing.lock == :unlocked {
         <button
           class="end"
           aria-label="Undo your last change"
-          on.click={_ = library.save(:undo(bill.terms.number), library.copies)}
+          on.click={_ = editing.submit(:undo(bill.terms.number), saving.copies)}
         >
           <Icon name={icons.undo_2}/>"Undo"
         </button>
@@ -58,19 +60,21 @@ pub view BillDialog(bill: Bill, on.close) {
       </ol>
       <BillLines lines={@lines} shares={@shares}/>
     </div>
-    if library.sheet_problem is not none {
-      <p class="muted">"To try a change, first open other books, or go back to the sample."</p>
-    } else if not calendar.is_at_end {
-      <p class="muted">
+    match editing.lock {
+      :unreadable_sheet => <p class="muted">
+        "To try a change, first open other books, or go back to the sample."
+      </p>
+      :past => <p class="muted">
         "You're looking at the past, which can't be changed. "
         <button class="link" on.click={calendar.go_to_end()}>"Go to the latest month"</button>
       </p>
-    } else if total_owed(@lines) == 0 {
-      <p class="muted">
-        "This bill is settled. To try a cut or a payment, open one with money outstanding."
-      </p>
-    } else {
-      <TrialForm answers={edit @answers} lines={@lines} preview={@outcome} on.add={add()}/>
+      :unlocked => if total_owed(@lines) == 0 {
+        <p class="muted">
+          "This bill is settled. To try a cut or a payment, open one with money outstanding."
+        </p>
+      } else {
+        <TrialForm answers={edit @answers} lines={@lines} preview={@outcome} on.add={add()}/>
+      }
     }
   </Dialog>
 }

@@ -6,7 +6,9 @@ import ../rules/entries { Matter }
 import ../rules/figures { short_date }
 import ../state/calendar
 import ../state/dashboard
+import ../state/editing
 import ../state/library
+import ../state/saving
 import ./draft_lines { DraftLines }
 import ./unsaved { Unsaved }
 
@@ -16,7 +18,7 @@ pub view DraftDialog(matter: Matter, on.close) {
 
   fn raise() {
     :ready(bill) = copy @verdict else return
-    if not library.save(:raise(bill), library.copies) { return }
+    if not editing.submit(:raise(bill), saving.copies) { return }
     on.close()
     dashboard.open_bill(bill.terms.number)
   }

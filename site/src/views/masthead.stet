@@ -7,7 +7,9 @@ import widgets/toasts
 import ../rules/copies { Copies }
 import ../rules/saved { Sheet }
 import ../sheet/reading { read_books }
+import ../state/editing
 import ../state/library
+import ../state/saving
 
 pub view Masthead() {
   <header class="masthead">
@@ -53,14 +55,14 @@ fn refuse(name: Str, reason: Str) {
 }
 
 fn switch_to(sheet: Sheet?) {
-  seen = library.copies
+  seen = saving.copies
   if seen.shown.change_count() > 0 or seen.has_clash() {
     (title, detail) = question(seen)
     is_sure = await dialog.confirm(title, detail, accept: "Discard", is_destructive: true)
     if not is_sure { return }
   }
 
-  _ = library.save(:open(sheet), seen)
+  _ = editing.submit(:open(sheet), seen)
 }
 
 fn question(seen: Copies) -> (Text, Text) {

@@ -1,10 +1,12 @@
 // Anything that a reader should know before trusting the figures.
 import widgets/dialog
 import ../state/dashboard
+import ../state/editing
 import ../state/library
+import ../state/saving
 
 pub view Notices() {
-  if library.is_unreadable {
+  if saving.is_damaged or library.sheet_problem is not none {
     <p class="alert warning">
       <span>"The books saved in this browser couldn't be read, so this is the sample."</span>
       if library.sheet_problem is some(problem) { " " <span>{problem}</span> }
@@ -51,8 +53,8 @@ pub view Notices() {
 }
 
 fn undo_all() {
-  seen = library.copies
+  seen = saving.copies
   if await dialog.confirm("Undo all of your changes?", accept: "Undo them", is_destructive: true) {
-    _ = library.save(:undo_all, seen)
+    _ = editing.submit(:undo_all, seen)
   }
 }

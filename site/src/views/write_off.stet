@@ -6,7 +6,9 @@ import ../rules/figures { money, short_date }
 import ../rules/write_offs { OldMoney, write_offs }
 import ../state/calendar
 import ../state/dashboard
+import ../state/editing
 import ../state/library
+import ../state/saving
 import ./unsaved { Unsaved }
 
 const first_page = data_table.Query { page_size: 100 }
@@ -27,12 +29,14 @@ live clients = dashboard.filter.choices.filter(choice => choice.dimension == :cl
 
 live offer: Offer = if @clients.size != 1 {
   :blocked("Choose one client to write off its old bills.")
-} else if library.sheet_problem is not none {
-  :blocked("To write anything off, first open other books, or go back to the sample.")
-} else if not calendar.is_at_end {
-  :blocked("Nothing can be written off in the past.")
 } else {
-  offer_of(OldMoney.of(library.books, dashboard.all_trails, @clients[0].name, calendar.day))
+  match editing.lock {
+    :unreadable_sheet =>
+      :blocked("To write anything off, first open other books, or go back to the sample.")
+    :past => :blocked("Nothing can be written off in the past.")
+    :unlocked =>
+      offer_of(OldMoney.of(library.books, dashboard.all_trails, @clients[0].name, calendar.day))
+  }
 }
 
 fn offer_of(found: OldMoney) -> Offer {
@@ -52,13 +56,13 @@ pub view WriteOff() {
 
   fn ask() {
     :ready(found) = @offer else return
-    @question = Question { found, approvers: library.approvers, seen: library.copies }
+    @question = Question { found, approvers: library.approvers, seen: saving.copies }
   }
 
   fn confirm(approver: Str) {
     asked = @question.take() else return
     trials = write_offs(asked.found.unpaid, asked.found.day, approver)
-    _ = library.save(:add(trials), asked.seen)
+    _ = editing.submit(:add(trials), asked.seen)
 
     // The focus can't go back to the button once it has nothing to write off.
     Window.focus("write-off")
