@@ -89,6 +89,26 @@ pub fn Books.record(edit self, number: Str, event: Event) fails Refusal {
   @bills[at].record(event)
 }
 
+// Everyone who leads a matter, records time as a partner, or has approved anything.
+pub fn Books.partners(self) -> List<Text> {
+  var names = Set<Text>()
+  for entry in @entries() {
+    names.add(entry.matter.partner)
+    if entry.seniority == :partner { names.add(entry.person) }
+  }
+
+  for bill in @bills {
+    names.add(bill.terms.agreed_by)
+    for event in bill.events {
+      if event.action is :aimed_cut(_, name) | :general_cut(name) | :write_off(name) {
+        names.add(name)
+      }
+    }
+  }
+
+  names.keys().sorted()
+}
+
 // The date of each record.
 fn Books.dates(self) -> List<Date> {
   @unbilled.map(entry => entry.date) + @bills.flat_map(bill => {

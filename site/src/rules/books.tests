@@ -78,3 +78,11 @@ test "the entries add up to a plain account of the bill" (
   expect (lines.sum(line => line.flow.owed), lines.sum(line => line.flow.cash)) == (balance, paid)
   expect lines[2].flow.lost.aimed_cut == 0
 }
+
+test "any partner may approve a change, even one who has only approved things before" {
+  terms = Terms { number: "B-1", issued: day("2026-02-01"), basis: :hourly, agreed_by: "Rae" }
+  work = [entry("a", 100), Entry { ..entry("b", 100), person: "Quinn", seniority: :partner }]
+  var bill = Bill.of(terms, work) else panic("the work is earlier")
+  bill.record(Event { date: terms.issued, action: :write_off("Sam"), cents: 1 })
+  expect Books { bills: [bill] }.partners() == ["Pat", "Quinn", "Rae", "Sam"]
+}

@@ -2,7 +2,6 @@
 import browser
 import ../rules/books { Books }
 import ../rules/saved { Saved, Sheet }
-import ../rules/trials { partners }
 import ../sample/year { sample_books }
 import ../sheet/reading { read_books }
 import ../sheet/unused { Unused, unused_cells }
@@ -24,7 +23,7 @@ live your_changes = if @source is :unreadable(_) { Saved {} } else { saving.copi
 live amended = @your_changes.applied_to(@books_as_opened)
 
 pub live books = @amended.books
-pub live approvers = partners(@books)
+pub live approvers = @books.partners()
 pub live change_count = @your_changes.change_count()
 pub live misfits = @amended.misfits
 pub live bills_left_out = @amended.raised.left_out

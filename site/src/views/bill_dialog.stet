@@ -3,8 +3,9 @@ import widgets/dialog { Dialog }
 import ../rules/bills { Bill }
 import ../rules/events { total_owed }
 import ../rules/figures { money, short_date }
+import ../rules/previews { preview }
 import ../rules/statement { Item, history }
-import ../rules/trials { Trial, preview }
+import ../rules/trials { Trial }
 import ../state/calendar
 import ../state/editing
 import ../state/library

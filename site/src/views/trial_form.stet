@@ -1,8 +1,8 @@
 // The form for trying a cut or a payment on a bill.
 import ../rules/events { Action, largest_cut, total_owed }
 import ../rules/figures { money }
+import ../rules/previews { Preview }
 import ../rules/trails { Trail }
-import ../rules/trials { Preview }
 import ../state/library
 
 pub table Kind | label: Str    | hint: Str {
