@@ -22,7 +22,7 @@ import ./views/waterfall { Waterfall }
 // replaces what another tab has saved and this one hasn't shown.
 claim before saving.save(request, seen, _) {
   request is :add(_) | :raise(_) | :undo(_)
-    or (seen.shown.trials.is_empty() and seen.shown.raised.is_empty() and not seen.has_clash())
+    or (seen.shown.changes.is_empty() and seen.shown.raised.is_empty() and not seen.has_clash())
     or dialog.confirm returned true
 }
 

@@ -3,11 +3,11 @@ import json
 import test_tabs { css, open_blank_tab }
 import ./pages { open_sheet, reconciliation }
 import ./rules/books { Books }
+import ./rules/changes { Change }
 import ./rules/events { Event }
 import ./rules/findings { findings }
 import ./rules/helpers { day }
 import ./rules/saved { Saved, Sheet }
-import ./rules/trials { Trial }
 import ./sheet/reading { read_books }
 
 const header = "record,date,bill,entry,amount,approver,client,matter,partner,person,seniority,task,hours,standard_rate"
@@ -63,7 +63,7 @@ test "if a saved change no longer fits by a cent, the page says so" with test_ta
   event = Event { date: day("2026-02-28"), action: :aimed_cut("T2", "Pat"), cents: 133_34 }
   sheet = Sheet { name: "small.csv", text: t2_first }
   tab = open_blank_tab()
-  tab.store(:local, "books", json.encode(Saved { sheet, trials: [Trial { bill: "B1", event }] }))
+  tab.store(:local, "books", json.encode(Saved { sheet, changes: [Change { bill: "B1", event }] }))
   tab.visit("/")
   expect tab.has_text(css("#changes"), "1 no longer fit")
   expect reconciliation(tab) == "$300.00 $0.00 $100.00 $200.00 $0.00"

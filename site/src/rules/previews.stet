@@ -2,11 +2,11 @@
 import time { Date }
 import ./audit
 import ./bills { Bill }
+import ./changes { added_by_you }
 import ./events { Action, Event, cash_to_move }
 import ./figures { read_hundredths }
 import ./shares { Cents }
 import ./trails { Trail }
-import ./trials { added_by_you }
 
 part proofs/previews
 

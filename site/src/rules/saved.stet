@@ -1,38 +1,41 @@
 // What's kept in the browser, and the ways that a reader can alter it. Every tab shares it.
 import json { Json }
 import ./books { Books }
+import ./changes { Change, amend }
 import ./events { Event }
 import ./raising { Outcome, Places, Raised, raise_all }
-import ./trials { Trial, amend }
 
 pub data Sheet is Json { name: Text, text: Text }
 
-// `trials` are the changes to the sheet's own bills, or to the sample's.
-pub data Saved is Json { sheet: Sheet? = none, trials: List<Trial> = [], raised: List<Raised> = [] }
+// `changes` are those to the sheet's own bills, or to the sample's. A raised bill holds its own.
+pub data Saved { sheet: Sheet? = none, changes: List<Change> = [], raised: List<Raised> = [] }
+
+// Browsers already have the changes under this name.
+pub Saved is Json { changes as "trials" }
 
 // To undo is to take back one bill's latest change. To open none is to go back to the sample, and
 // to keep some books is to choose between two tabs' copies.
 pub type Request =
-  | add(List<Trial>)
+  | add(List<Change>)
   | raise(Raised)
   | undo(bill: Text)
   | undo_all
   | open(Sheet?)
   | keep(Saved)
 
-pub fn Saved.change_count(self) -> Int { @trials.size + @raised.sum(bill => bill.change_count()) }
+pub fn Saved.change_count(self) -> Int { @changes.size + @raised.sum(bill => bill.change_count()) }
 
 pub fn Saved.change_count_on(self, bill: Str, places: Places) -> Int {
-  at = places.get(bill) else return @trials.count(trial => trial.bill == bill)
+  at = places.get(bill) else return @changes.count(change => change.bill == bill)
   @raised[at].change_count()
 }
 
 // The books with the reader's changes, and what became of those.
 pub data Changed { books: Books, raised: Outcome, misfits: Int }
 
-// The trials come first, so that one whose own bill has gone can't land on a raised bill.
+// The raised bills come last, so that a change whose own bill has gone can't land on one.
 pub fn Saved.applied_to(self, books: Books) -> Changed {
-  var amended = amend(books, @trials)
+  var amended = amend(books, @changes)
   raised = raise_all(edit amended.books, @raised)
   misfits = amended.misfits + raised.misfits
   Changed { books: take amended.books, raised, misfits }
@@ -41,33 +44,33 @@ pub fn Saved.applied_to(self, books: Books) -> Changed {
 // What each request has to do, and all that it may.
 pub spec fn is_carried_out(was: Saved, now: Saved, request: Request, places: Places) -> Bool {
   match request {
-    :add(trials) => now.sheet == was.sheet and has_added(was, now, trials, places)
+    :add(changes) => now.sheet == was.sheet and has_added(was, now, changes, places)
     :raise(bill) =>
-      now.sheet == was.sheet and now.trials == was.trials and now.raised == was.raised + [bill]
+      now.sheet == was.sheet and now.changes == was.changes and now.raised == was.raised + [bill]
     :undo(bill) => now.sheet == was.sheet
       and if places.get(bill) is some(at) {
-        now.trials == was.trials and has_undone_raised(was.raised, now.raised, at)
+        now.changes == was.changes and has_undone_raised(was.raised, now.raised, at)
       } else {
-        now.raised == was.raised and has_undone_last(was.trials, now.trials, bill)
+        now.raised == was.raised and has_undone_last(was.changes, now.changes, bill)
       }
-    :undo_all => now.sheet == was.sheet and now.trials.is_empty() and now.raised.is_empty()
-    :open(sheet) => now.sheet == sheet and now.trials.is_empty() and now.raised.is_empty()
+    :undo_all => now.sheet == was.sheet and now.changes.is_empty() and now.raised.is_empty()
+    :open(sheet) => now.sheet == sheet and now.changes.is_empty() and now.raised.is_empty()
     :keep(kept) => now == kept
   }
 }
 
 // Each goes with its raised bill, or else with the changes to the books' own bills.
-spec fn has_added(was: Saved, now: Saved, trials: [Trial], places: Places) -> Bool {
-  now.trials == was.trials + trials.filter(trial => not places.has(trial.bill))
+spec fn has_added(was: Saved, now: Saved, changes: [Change], places: Places) -> Bool {
+  now.changes == was.changes + changes.filter(change => not places.has(change.bill))
     and now.raised.size == was.raised.size
     and every i, bill in was.raised {
-      own = trials.filter(trial => places.get(trial.bill) == i)
-      has_events(bill, now.raised[i], bill.events + own.map(trial => trial.event))
+      own = changes.filter(change => places.get(change.bill) == i)
+      has_events(bill, now.raised[i], bill.events + own.map(change => change.event))
     }
 }
 
-spec fn has_undone_last(was: [Trial], now: [Trial], bill: Str) -> Bool {
-  at = was.find_last_where(trial => trial.bill == bill) else return now == was
+spec fn has_undone_last(was: [Change], now: [Change], bill: Str) -> Bool {
+  at = was.find_last_where(change => change.bill == bill) else return now == was
   now == was[..at] + was[at + 1..]
 }
 
@@ -89,18 +92,18 @@ pub fn Saved.carry_out(edit self, request: Request, places: Places) {
   claim is_carried_out(old self, self, request, places)
 
   match request {
-    :add(trials) => for trial in trials {
-      if places.get(trial.bill) is some(at) {
-        @raised[at].events.push(trial.event)
+    :add(changes) => for change in changes {
+      if places.get(change.bill) is some(at) {
+        @raised[at].events.push(change.event)
       } else {
-        @trials.push(trial)
+        @changes.push(change)
       }
     }
     :raise(bill) => @raised.push(bill)
     :undo(bill) => if places.get(bill) is some(at) {
       if @raised[at].events.pop() is none { _ = @raised.remove(at) }
-    } else if @trials.find_last_where(trial => trial.bill == bill) is some(at) {
-      _ = @trials.remove(at)
+    } else if @changes.find_last_where(change => change.bill == bill) is some(at) {
+      _ = @changes.remove(at)
     }
     :undo_all => self = Saved { sheet: @sheet }
     :open(sheet) => self = Saved { sheet }

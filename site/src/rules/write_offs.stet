@@ -4,13 +4,13 @@ import ./ages { Band, Waiting, days_between, oldest_first, unbilled_work }
 import ./audit
 import ./bills { Bill }
 import ./books { Books }
+import ./changes { Change, added_by_you }
 import ./entries { Matter }
 import ./events { Event, follows, total_owed }
 import ./figures { largest_amount }
 import ./shares { Cents }
 import ./totals { total }
 import ./trails { Trail }
-import ./trials { Trial, added_by_you }
 
 part proofs/write_offs
 
@@ -109,25 +109,25 @@ spec fn listed_for(balances: [Waiting], number: Str) -> Int {
   balances.sum(it => if it.bill == number { it.cents } else { 0 })
 }
 
-pub fn write_offs(balances: [Waiting], date: Date, approver: Str) -> List<Trial> {
+pub fn write_offs(balances: [Waiting], date: Date, approver: Str) -> List<Change> {
   // Each is an ordinary write-off, which a sheet can hold, on one of the listed bills.
-  claim every trial in result {
-    trial.event.date == date
-      and trial.event.action == :write_off(approver)
-      and trial.event.cents <= 1_000_000_000_00
-      and any it in balances { it.bill == trial.bill }
+  claim every change in result {
+    change.event.date == date
+      and change.event.action == :write_off(approver)
+      and change.event.cents <= 1_000_000_000_00
+      and any it in balances { it.bill == change.bill }
   }
 
   // Those on each bill come to just what was listed for it.
   claim every number: Text {
-    trials.cents_on(result, number) == listed_for(balances, number)
+    changes.cents_on(result, number) == listed_for(balances, number)
   }
 
   claim if every it in balances { 0 < it.cents <= 1_000_000_000_00 } {
     result.size == balances.size
   }
 
-  var found = List<Trial>()
+  var found = List<Change>()
   for at, balance in balances {
     bill = balance.bill else panic("only a bill can be written off")
 
@@ -135,14 +135,14 @@ pub fn write_offs(balances: [Waiting], date: Date, approver: Str) -> List<Trial>
     var rest = balance.cents
     while rest > 0 {
       invariant every number: Text {
-        trials.cents_on(found, number)
+        changes.cents_on(found, number)
           == listed_for(balances[..at], number)
             + if number == bill { balance.cents - rest } else { 0 }
       }
 
       cents = min(rest, largest_amount)
       event = Event { date, action: :write_off(approver), cents, note: added_by_you }
-      found.push(Trial { bill, event })
+      found.push(Change { bill, event })
       rest -= cents
     }
   }
@@ -186,7 +186,7 @@ spec fn can_be_read(all: [Bill], day: Date) -> Bool {
 
 // What confirming does to the books that the question was asked of, if each call returns.
 pub proof fn confirming(was: Books, client: Text, day: Date, approver: Text) {
-  require trials.can_be_added_to(was, day)
+  require changes.can_be_added_to(was, day)
   require old_balances(was, client, day) returns _
 
   spec listed = old_balances(was, client, day)
@@ -195,9 +195,9 @@ pub proof fn confirming(was: Books, client: Text, day: Date, approver: Text) {
 
   spec made = write_offs(listed, day, approver)
 
-  require trials.amend(was, made) returns _
+  require changes.amend(was, made) returns _
 
-  spec done = trials.amend(was, made)
+  spec done = changes.amend(was, made)
 
   require can_be_read(was.bills, day) and was.trails(day) returns _
   require can_be_read(done.books.bills, day) and done.books.trails(day) returns _
@@ -219,7 +219,7 @@ pub proof fn confirming(was: Books, client: Text, day: Date, approver: Text) {
   each_bill_is_listed_once(was, listed, client, day)
 
   // This is why `amend` leaves none of them out.
-  prove trials.are_owed(was, made, day)
+  prove changes.are_owed(was, made, day)
   all_are_taken(was, done.books, made, client, day, approver)
   bills_lose_it(was.bills, done.books.bills, client, day, approver)
   order_is_no_matter(

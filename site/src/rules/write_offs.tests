@@ -3,8 +3,8 @@ import ../quiet_firm { quiet_firm, with_old_work }
 import ../sheet/reading { read_books }
 import ../sheet/writing { write_books }
 import ./ages { rows, unpaid_balances }
+import ./changes { amend }
 import ./helpers { day }
-import ./trials { amend }
 
 const june = day("2026-06-30")
 

@@ -34,7 +34,7 @@ fn stored(tab: BrowserTab) -> Summary {
   saved = json.decode<Saved>(tab.stored(:local, "books") else "")
   Summary {
     is_zed: (saved.sheet?.text else "").contains("Zed"),
-    paid: saved.trials.sum(trial => trial.event.cents),
+    paid: saved.changes.sum(change => change.event.cents),
   }
 }
 

@@ -5,10 +5,10 @@ import test_tabs { BrowserTab, css, open_blank_tab, open_tab, wait }
 import time
 import ../pages { cash, choose_bar, choose_file, open_sheet, pay, reconciliation, table_rows }
 import ../quiet_firm { quiet_firm }
+import ../rules/changes { Change }
 import ../rules/events { Event }
 import ../rules/helpers { day }
 import ../rules/saved { Saved, Sheet }
-import ../rules/trials { Trial }
 
 with test_tabs
 
@@ -109,12 +109,12 @@ test "a change that's dated later than today holds the last stop, until it's und
     with Clock = clock_at("2026-06-20T09:00:00Z") {
   set_time_limit(120s)
   tab = open_sheet(quiet_firm)
-  trial = Trial {
+  change = Change {
     bill: "B3",
     event: Event { date: day("2026-06-30"), action: :payment, cents: 10_00 },
   }
 
-  saved = Saved { sheet: Sheet { name: "a.csv", text: quiet_firm }, trials: [trial] }
+  saved = Saved { sheet: Sheet { name: "a.csv", text: quiet_firm }, changes: [change] }
   tab.store(:local, "books", json.encode(saved))
   expect as_of(tab) == "Jun 30, 2026" and cash(tab) == "$410.00"
   tab.click("Open bill B3")

@@ -23,7 +23,7 @@ test "a question that was left open doesn't discard what another tab has added s
   other.click("Discard")
   add_cut(other, "B2", "7")
   tab.click(agree)
-  expect stored(tab).trials.map(trial => trial.event.cents) == [7_00]
+  expect stored(tab).changes.map(change => change.event.cents) == [7_00]
 }
 
 test "a cut isn't put on another firm's bill that has the same number" {
@@ -43,14 +43,14 @@ test "undo doesn't take back a change that this tab has never shown" {
   tab = open_small_firm()
   add_cut(tab, "B3", "50")
   var theirs = stored(tab)
-  theirs.trials.push(copy theirs.trials[0])
+  theirs.changes.push(copy theirs.changes[0])
   tab.click("Open bill B3")
   save_unheard(tab, theirs)
   tab.click("Undo your last change")
   expect stored(tab) == theirs
   expect tab.is_visible("Another tab has changed the books, so that wasn't done.")
   tab.click("Undo your last change")
-  expect stored(tab).trials.size == 1
+  expect stored(tab).changes.size == 1
 }
 
 const sample = "$4,268,222.50 $75,297.50 $828,039.86 $895,645.91 $2,619,834.23"
@@ -65,8 +65,8 @@ fn open_stored(text: Str) -> BrowserTab {
   tab
 }
 
-fn with_sheet(text: Str, trials: Str) -> Text {
-  "\{\"sheet\":{json.encode(Sheet { name: "a.csv", text })},\"trials\":[{trials}]}"
+fn with_sheet(text: Str, changes: Str) -> Text {
+  "\{\"sheet\":{json.encode(Sheet { name: "a.csv", text })},\"trials\":[{changes}]}"
 }
 
 test "changes to a sheet that can't be read aren't counted in the sample, and can be discarded" {
@@ -78,7 +78,7 @@ test "changes to a sheet that can't be read aren't counted in the sample, and ca
   tab.click("Discard")
   expect stored(tab) == Saved {} and tab.count(css(".alert")) == 0
   add_cut(tab, "B-086", "5")
-  expect stored(tab).trials.size == 1
+  expect stored(tab).changes.size == 1
 }
 
 test "whatever is wrong with what's saved, it and the sample leave no mark on each other" {

@@ -4,11 +4,11 @@ import test_tabs { BrowserTab, css, open_blank_tab }
 import ../pages { add_cut, bands, choose_bar, choose_file, reconciliation }
 import ../quiet_firm { quiet_firm, with_old_work }
 import ../rules/bills { Terms }
+import ../rules/changes { Change }
 import ../rules/events { Event }
 import ../rules/helpers { day }
 import ../rules/raising { Raised }
 import ../rules/saved { Saved, Sheet }
-import ../rules/trials { Trial }
 import ../waiting_firm { waiting_firm }
 
 with test_tabs
@@ -22,8 +22,8 @@ fn hourly(number: Str, entries: List<Text>, events: List<Event> = []) -> Raised 
   Raised { terms, entries, events }
 }
 
-fn saved_with(raised: List<Raised>, trials: List<Trial> = [], text: Str = waiting_firm) -> Text {
-  json.encode(Saved { sheet: Sheet { name: "a.csv", text }, trials, raised })
+fn saved_with(raised: List<Raised>, changes: List<Change> = [], text: Str = waiting_firm) -> Text {
+  json.encode(Saved { sheet: Sheet { name: "a.csv", text }, changes, raised })
 }
 
 fn open_saved(text: Str) -> BrowserTab {
@@ -36,9 +36,9 @@ fn open_saved(text: Str) -> BrowserTab {
 fn notice(tab: BrowserTab) -> Text { tab.texts(css("#changes span")).join("") }
 
 test "what was saved before bills could be raised still opens" {
-  trial = `{"bill":"B1","event":{"date":"2026-06-30","action":"payment","cents":100}}`
+  change = `{"bill":"B1","event":{"date":"2026-06-30","action":"payment","cents":100}}`
   sheet = json.encode(Sheet { name: "a.csv", text: waiting_firm })
-  tab = open_saved("\{\"sheet\":{sheet},\"trials\":[{trial}]}")
+  tab = open_saved("\{\"sheet\":{sheet},\"trials\":[{change}]}")
   expect reconciliation(tab) == "$2,300.00 $0.00 $0.00 $1,899.00 $401.00"
 }
 
@@ -121,7 +121,7 @@ test "a raised bill takes no changes but its own, even if others were saved unde
         hourly("B2", ["T5"], events: [payment(2_00), payment(499_00)]),
         hourly("B3", ["T5"]),
       ],
-      trials: [Trial { bill: "B2", event: payment(4_00) }],
+      changes: [Change { bill: "B2", event: payment(4_00) }],
     )
   )
 

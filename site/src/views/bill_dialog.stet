@@ -1,17 +1,17 @@
 import icons { Icon }
 import widgets/dialog { Dialog }
 import ../rules/bills { Bill }
+import ../rules/changes { Change }
 import ../rules/events { total_owed }
 import ../rules/figures { money, short_date }
 import ../rules/previews { preview }
 import ../rules/statement { Item, history }
-import ../rules/trials { Trial }
 import ../state/calendar
 import ../state/editing
 import ../state/library
 import ../state/saving
 import ./bill_lines { BillLines }
-import ./trial_form { Answers, TrialForm }
+import ./change_form { Answers, ChangeForm }
 import ./unsaved { Unsaved }
 
 pub view BillDialog(bill: Bill, on.close) {
@@ -25,8 +25,8 @@ pub view BillDialog(bill: Bill, on.close) {
 
   fn add() {
     :ready(event, _, _) = @outcome else return
-    trial = Trial { bill: bill.terms.number, event }
-    if editing.submit(:add([trial]), saving.copies) { @answers.amount = "" }
+    change = Change { bill: bill.terms.number, event }
+    if editing.submit(:add([change]), saving.copies) { @answers.amount = "" }
   }
 
   <Dialog class="bill" aria-label="Bill {bill.terms.number}" on.close={on.close()}>
@@ -74,7 +74,7 @@ pub view BillDialog(bill: Bill, on.close) {
           "This bill is settled. To try a cut or a payment, open one with money outstanding."
         </p>
       } else {
-        <TrialForm answers={edit @answers} lines={@lines} preview={@outcome} on.add={add()}/>
+        <ChangeForm answers={edit @answers} lines={@lines} preview={@outcome} on.add={add()}/>
       }
     }
   </Dialog>

@@ -61,8 +61,8 @@ pub view WriteOff() {
 
   fn confirm(approver: Str) {
     asked = @question.take() else return
-    trials = write_offs(asked.found.unpaid, asked.found.day, approver)
-    _ = editing.submit(:add(trials), asked.seen)
+    changes = write_offs(asked.found.unpaid, asked.found.day, approver)
+    _ = editing.submit(:add(changes), asked.seen)
 
     // The focus can't go back to the button once it has nothing to write off.
     Window.focus("write-off")

@@ -1,7 +1,7 @@
 part of write_offs
 
 proof fn each_bill_is_listed_once(books: Books, listed: [Waiting], client: Text, day: Date) {
-  require trials.can_be_added_to(books, day)
+  require changes.can_be_added_to(books, day)
   require is_permutation(
     listed.map(it => facts(it)),
     owing(books.bills, client, day).map(it => facts_of(it, day)),
@@ -58,18 +58,18 @@ proof fn only_one_has_the_number(all: [Bill], at: Int, client: Text, day: Date) 
 proof fn all_are_taken(
   was: Books,
   now: Books,
-  made: [Trial],
+  made: [Change],
   client: Text,
   day: Date,
   approver: Text,
 ) {
-  require trials.has_taken(was, now, made)
-  require every trial in made {
-    trial.event.date == day and trial.event.action == :write_off(approver)
+  require changes.has_taken(was, now, made)
+  require every change in made {
+    change.event.date == day and change.event.action == :write_off(approver)
   }
 
   require every bill in was.bills {
-    trials.cents_on(made, bill.terms.number) == due(bill, client, day)
+    changes.cents_on(made, bill.terms.number) == due(bill, client, day)
   }
 
   claim is_written_off(was, now, client, day, approver)
@@ -77,7 +77,7 @@ proof fn all_are_taken(
   prove every i, bill in was.bills {
     has_written_off(bill, now.bills[i], due(bill, client, day), day, approver)
   } by {
-    spec added = trials.tried_on(made, bill.terms.number)
+    spec added = changes.events_for(made, bill.terms.number)
     prove now.bills[i].events[bill.events.size..] == added
   }
 }

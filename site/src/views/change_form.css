@@ -1,4 +1,4 @@
-.trial {
+.change {
   display: flex;
   flex-flow: row wrap;
   align-items: end;

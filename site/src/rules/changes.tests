@@ -11,11 +11,11 @@ fn two_bills() -> Books {
   Books { bills: bills.filter_map(bill => bill) }
 }
 
-fn payment(bill: Str, cents: Int) -> Trial {
-  Trial { bill, event: Event { date: day("2026-02-28"), action: :payment, cents } }
+fn payment(bill: Str, cents: Int) -> Change {
+  Change { bill, event: Event { date: day("2026-02-28"), action: :payment, cents } }
 }
 
-test "a trial that doesn't fit is left out, and those after it still count" {
+test "a change that doesn't fit is left out, and those after it still count" {
   amended = amend(two_bills(), [
     payment("B-2", 60_00), payment("B-2", 60_00), payment("B-9", 1), payment("B-2", 40_00),
   ])

@@ -132,9 +132,9 @@ test "two tabs can't both collect the same balance" {
   tabs[0].click("Add to the bill")
   expect tabs[1].is_visible("That won't fit: only $50.00 is still owed on it.")
 
-  // This is what would be saved if the second tab hadn't heard in time.
+  // No tab would save the payment again, but a copy that's been edited to have it counts it once.
   var saved = json.decode<Saved>(tabs[0].stored(:local, "books") else "")
-  saved.trials.push(copy saved.trials[0])
+  saved.changes.push(copy saved.changes[0])
   tabs[1].store(:local, "books", json.encode(saved))
   tabs[1].click("Close")
   expect reconciliation(tabs[1]) == "$5,700.00 $150.00 $1,960.00 $1,550.00 $2,340.00"

@@ -23,10 +23,10 @@ pub fn Answers.action(self) -> Action {
   }
 }
 
-pub view TrialForm(edit answers: Answers, lines: [Trail], preview: Preview, on.add) {
+pub view ChangeForm(edit answers: Answers, lines: [Trail], preview: Preview, on.add) {
   live owed = total_owed(lines)
 
-  <form class="trial" on.submit={on.add()}>
+  <form class="change" on.submit={on.add()}>
     <label>
       "Try a change"
       <select value={edit @answers.kind}>
@@ -59,13 +59,13 @@ pub view TrialForm(edit answers: Answers, lines: [Trail], preview: Preview, on.a
         inputmode="decimal"
         autocomplete="off"
         placeholder="$0.00"
-        aria-describedby="trial-hint"
+        aria-describedby="change-hint"
         value={edit @answers.amount}
       />
     </label>
     <button class="primary" disabled={preview is not :ready(_, _, _)}>"Add to the bill"</button>
     <small
-      id="trial-hint"
+      id="change-hint"
       role="status"
       class={if preview is :refused(_) { "danger" } else { "muted" }}
     >

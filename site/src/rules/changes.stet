@@ -1,0 +1,109 @@
+// The cuts and payments that a reader tries out on top of the books.
+import json { Json }
+import time { Date }
+import ./audit
+import ./books { Books }
+import ./events { Event }
+
+part proofs/changes
+
+pub const added_by_you = "Added by you"
+
+pub data Change is Json { bill: Text, event: Event }
+
+pub data Amended { books: Books, misfits: Int = 0 }
+
+spec fn is_added_to(was: Books, now: Books) -> Bool {
+  now.unbilled == was.unbilled and now.bills.size == was.bills.size and every i, bill in was.bills {
+    now.bills[i].terms == bill.terms
+      and now.bills[i].entries == bill.entries
+      and now.bills[i].events.size >= bill.events.size
+      and now.bills[i].events[..bill.events.size] == bill.events
+  }
+}
+
+spec fn event_count(books: Books) -> Int { books.bills.sum(bill => bill.events.size) }
+
+pub spec fn events_for(changes: [Change], number: Str) -> [Event] {
+  changes.filter(change => change.bill == number).map(change => change.event)
+}
+
+pub spec fn cents_on(changes: [Change], number: Str) -> Int {
+  changes.sum(change => if change.bill == number { change.event.cents } else { 0 })
+}
+
+// No two bills share a number, and nothing has happened to any of them since that day.
+pub spec fn can_be_added_to(books: Books, day: Date) -> Bool {
+  books.bills.all_distinct(bill => bill.terms.number) and every bill in books.bills {
+    every event in bill.events { event.date <= day }
+  }
+}
+
+// They're that day's write-offs, on bills that had been issued, and within what's owed on each.
+pub spec fn are_owed(books: Books, changes: [Change], day: Date) -> Bool {
+  can_be_added_to(books, day)
+    and (every change in changes {
+      change.event.date == day
+        and change.event.action is :write_off(_)
+        and any bill in books.bills {
+          bill.terms.number == change.bill and bill.terms.issued <= day
+        }
+    })
+    and every bill in books.bills {
+      bill.events.sum(event => event.cents) + cents_on(changes, bill.terms.number)
+        <= audit.price(bill.entries, bill.terms)
+    }
+}
+
+pub spec fn has_taken(was: Books, now: Books, changes: [Change]) -> Bool {
+  now.unbilled == was.unbilled and now.bills.size == was.bills.size and every i, bill in was.bills {
+    now.bills[i].terms == bill.terms
+      and now.bills[i].entries == bill.entries
+      and now.bills[i].events == bill.events + events_for(changes, bill.terms.number)
+      and (now.bills[i].events.size > bill.events.size or now.bills[i] == bill)
+  }
+}
+
+// A change fitted when it was saved, but may no longer. An earlier version of the page may have
+// shared out a cent differently, or the browser's copy may have been edited by hand.
+pub fn amend(books: Books, changes: [Change]) -> Amended {
+  // Changes only add events. The work, the terms and what had already happened stay as they were.
+  claim is_added_to(books, result.books)
+
+  // Each change is either on its bill, once, or is counted as a misfit.
+  claim event_count(result.books) + result.misfits == event_count(books) + changes.size
+
+  // Nothing goes on a bill but what was saved for that bill.
+  claim every i, bill in result.books.bills {
+    every at in books.bills[i].events.size..bill.events.size {
+      changes.has(Change { bill: bill.terms.number, event: bill.events[at] })
+    }
+  }
+
+  // Write-offs of money that's owed are never left out.
+  claim every day: Date {
+    if are_owed(books, changes, day) {
+      result.misfits == 0 and has_taken(books, result.books, changes)
+    }
+  }
+
+  var amended = Amended { books }
+  for at, change in changes {
+    invariant every day: Date {
+      if are_owed(books, changes, day) {
+        amended.misfits == 0 and has_taken(books, amended.books, changes[..at])
+      }
+    }
+
+    spec before = amended.books
+    prove every day: Date {
+      if are_owed(books, changes, day) { will_take(before, change) }
+    } by {
+      if are_owed(books, changes, day) { next_one_fits(books, before, changes, at, day) }
+    }
+
+    amended.books.record(change.bill, change.event) catch _ { amended.misfits += 1 }
+  }
+
+  amended
+}
