@@ -1,17 +1,31 @@
-// The cuts and payments that a reader tries out on top of the books.
+// The changes that a reader has added, and how they're put back on top of the books.
 import json { Json }
 import time { Date }
 import ./audit
+import ./bills { Bill }
 import ./books { Books }
 import ./events { Event }
+import ./raising { Raised, raise, recorded }
 
 part proofs/changes
 
 pub const added_by_you = "Added by you"
 
+// A cut, a payment or a write-off. The other kind of change is a bill that's been `Raised`.
 pub data Change is Json { bill: Text, event: Event }
 
-pub data Amended { books: Books, misfits: Int = 0 }
+// Which of the books' bills the reader raised, by number, and where each is in the saved list. The
+// number alone can't say, since a saved bill that was left out may have another bill's.
+pub type Places = Map<Text, Int>
+
+// The books with the reader's changes. The saved bills that no longer fit are `left_out`, with all
+// that was on them, and `misfits` counts the other changes that no longer do.
+pub data Amended {
+  books: Books,
+  places: Places = Map(),
+  left_out: List<Raised> = [],
+  misfits: Int = 0,
+}
 
 spec fn is_added_to(was: Books, now: Books) -> Bool {
   now.unbilled == was.unbilled and now.bills.size == was.bills.size and every i, bill in was.bills {
@@ -106,4 +120,54 @@ pub fn amend(books: Books, changes: [Change]) -> Amended {
   }
 
   amended
+}
+
+spec fn is_made_from(bill: Bill, raised: Raised) -> Bool {
+  raised.terms == bill.terms and every event in bill.events { raised.events.has(event) }
+}
+
+spec fn is_saved(bill: Bill, saved: [Raised]) -> Bool {
+  any raised in saved { is_made_from(bill, raised) }
+}
+
+pub fn Amended.raise_all(edit self, saved: [Raised]) {
+  spec was = old @books
+
+  // Whatever was saved, no entry is dropped or billed twice, and the books' own bills are
+  // untouched.
+  claim is_permutation(recorded(@books), recorded(was))
+  claim every bill in was.bills { @books.bills.has(bill) }
+
+  // A new bill has no changes but those that were saved with it.
+  claim every bill in @books.bills { was.bills.has(bill) or is_saved(bill, saved) }
+
+  // Each saved bill is either in the books or is reported.
+  claim @books.bills.size + @left_out.size == was.bills.size + old @left_out.size + saved.size
+
+  for at, raised in saved {
+    invariant every bill in was.bills { @books.bills.has(bill) }
+    invariant every bill in @books.bills { was.bills.has(bill) or is_saved(bill, saved) }
+
+    raise(edit @books, raised.terms, raised.entries) catch _ {
+      @left_out.push(raised)
+      continue
+    }
+
+    @places[raised.terms.number] = at
+    for event in raised.events {
+      invariant every bill in was.bills {
+        @books.bills.has(bill) and bill.terms.number != raised.terms.number
+      }
+
+      invariant every bill in @books.bills {
+        if bill.terms.number == raised.terms.number {
+          is_made_from(bill, raised)
+        } else {
+          was.bills.has(bill) or is_saved(bill, saved)
+        }
+      }
+
+      @books.record(raised.terms.number, event) catch _ { @misfits += 1 }
+    }
+  }
 }

@@ -1,4 +1,4 @@
-import ./bills { Bill, Terms }
+import ./bills { Terms }
 import ./helpers { day, entry }
 
 // B-1 is for $300 of entry a and $100 of entry b, and B-2 is for $100 of entry c.

@@ -1,5 +1,5 @@
 // The books that one tab shows, beside those that the browser has. They differ once a save fails.
-import ./raising { Places }
+import ./changes { Places }
 import ./saved { Request, Saved }
 
 // `known` is the latest of the stored books that this tab has shown, or has been told to replace.

@@ -123,57 +123,3 @@ pub fn raise(edit books: Books, terms: Terms, ids: [Text]) fails Obstacle {
     earlier_day_stands(old books, books, at, ids, day)
   }
 }
-
-// Which of the books' bills the reader raised, by number, and where each is in the saved list. The
-// number alone can't say, since a saved bill that was left out may have another bill's.
-pub type Places = Map<Text, Int>
-
-// The saved bills that no longer fit are `left_out`, and `misfits` counts the changes that no
-// longer fit a bill which still does.
-pub data Outcome { places: Places = Map(), left_out: List<Raised> = [], misfits: Int = 0 }
-
-spec fn is_made_from(bill: Bill, raised: Raised) -> Bool {
-  raised.terms == bill.terms and every event in bill.events { raised.events.has(event) }
-}
-
-spec fn is_saved(bill: Bill, saved: [Raised]) -> Bool {
-  any raised in saved { is_made_from(bill, raised) }
-}
-
-pub fn raise_all(edit books: Books, saved: [Raised]) -> Outcome {
-  // Whatever was saved, no entry is dropped or billed twice, and the books' own bills are
-  // untouched.
-  claim is_permutation(recorded(books), recorded(old books))
-  claim every bill in (old books).bills { books.bills.has(bill) }
-
-  // A new bill has no changes but those that were saved with it.
-  claim every bill in books.bills { (old books).bills.has(bill) or is_saved(bill, saved) }
-
-  // Each saved bill is either in the books or is reported.
-  claim books.bills.size + result.left_out.size == (old books).bills.size + saved.size
-
-  var outcome = Outcome {}
-  for at, raised in saved {
-    invariant every bill in books.bills { (old books).bills.has(bill) or is_saved(bill, saved) }
-
-    raise(edit books, raised.terms, raised.entries) catch _ {
-      outcome.left_out.push(raised)
-      continue
-    }
-
-    outcome.places[raised.terms.number] = at
-    for event in raised.events {
-      invariant every bill in books.bills {
-        if bill.terms.number == raised.terms.number {
-          is_made_from(bill, raised)
-        } else {
-          (old books).bills.has(bill) or is_saved(bill, saved)
-        }
-      }
-
-      books.record(raised.terms.number, event) catch _ { outcome.misfits += 1 }
-    }
-  }
-
-  outcome
-}

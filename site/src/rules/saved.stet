@@ -1,9 +1,9 @@
 // What's kept in the browser, and the ways that a reader can alter it. Every tab shares it.
 import json { Json }
 import ./books { Books }
-import ./changes { Change, amend }
+import ./changes { Amended, Change, Places, amend }
 import ./events { Event }
-import ./raising { Outcome, Places, Raised, raise_all }
+import ./raising { Raised }
 
 pub data Sheet is Json { name: Text, text: Text }
 
@@ -30,15 +30,11 @@ pub fn Saved.change_count_on(self, bill: Str, places: Places) -> Int {
   @raised[at].change_count()
 }
 
-// The books with the reader's changes, and what became of those.
-pub data Changed { books: Books, raised: Outcome, misfits: Int }
-
 // The raised bills come last, so that a change whose own bill has gone can't land on one.
-pub fn Saved.applied_to(self, books: Books) -> Changed {
+pub fn Saved.applied_to(self, books: Books) -> Amended {
   var amended = amend(books, @changes)
-  raised = raise_all(edit amended.books, @raised)
-  misfits = amended.misfits + raised.misfits
-  Changed { books: take amended.books, raised, misfits }
+  amended.raise_all(@raised)
+  amended
 }
 
 // What each request has to do, and all that it may.

@@ -17,7 +17,7 @@ test "changes that are added together each count, and go on their own bills, rai
   }
 
   changes = [write_off("B1", 2), write_off("B5", 3), write_off("B2", 4)]
-  saved.carry_out(:add(changes), saved.applied_to(books).raised.places)
+  saved.carry_out(:add(changes), saved.applied_to(books).places)
   expect saved.changes == [write_off("B1", 1), changes[0], changes[2]]
   expect saved.raised.map(bill => bill.events) == [[], [changes[1].event]]
   expect saved.change_count() == 6 and saved.applied_to(books).misfits == 0

@@ -26,8 +26,8 @@ pub live books = @amended.books
 pub live approvers = @books.partners()
 pub live change_count = @your_changes.change_count()
 pub live misfits = @amended.misfits
-pub live bills_left_out = @amended.raised.left_out
-pub live places = @amended.raised.places
+pub live bills_left_out = @amended.left_out
+pub live places = @amended.places
 
 pub fn is_raised(bill: Str) -> Bool { @places.has(bill) }
 

@@ -1,8 +1,8 @@
 // Keeps this tab in step with the browser's storage, and so with the other tabs.
 import storage
 import widgets/toasts
+import ../rules/changes { Places }
 import ../rules/copies { Copies }
-import ../rules/raising { Places }
 import ../rules/saved { Request, Saved }
 
 // A slot whose save has failed keeps that value, and stops following the other tabs. So one slot
