@@ -8,6 +8,8 @@ import ./pricing
 import ./shares { Cents }
 import ./trails { Trail }
 
+part proofs/bills
+
 pub type Basis = hourly | fixed_fee(Cents)
 
 // `agreed_by` is the partner who agreed the rates or the fee.

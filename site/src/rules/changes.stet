@@ -1,13 +1,9 @@
 // The changes that a reader has added, and how they're put back on top of the books.
 import json { Json }
-import time { Date }
-import ./audit
 import ./bills { Bill }
 import ./books { Books }
 import ./events { Event }
 import ./raising { Raised, raise, recorded }
-
-part proofs/changes
 
 pub const added_by_you = "Added by you"
 
@@ -38,43 +34,33 @@ spec fn is_added_to(was: Books, now: Books) -> Bool {
 
 spec fn event_count(books: Books) -> Int { books.bills.sum(bill => bill.events.size) }
 
-pub spec fn events_for(changes: [Change], number: Str) -> [Event] {
-  changes.filter(change => change.bill == number).map(change => change.event)
+pub spec fn still_fits(books: Books, change: Change) -> Bool {
+  books.bills.find_where(bill => bill.terms.number == change.bill) is some(at)
+    and books.bills[at].accepts(change.event)
 }
 
-pub spec fn cents_on(changes: [Change], number: Str) -> Int {
-  changes.sum(change => if change.bill == number { change.event.cents } else { 0 })
-}
-
-// No two bills share a number, and nothing has happened to any of them since that day.
-pub spec fn can_be_added_to(books: Books, day: Date) -> Bool {
-  books.bills.all_distinct(bill => bill.terms.number) and every bill in books.bills {
-    every event in bill.events { event.date <= day }
-  }
-}
-
-// They're that day's write-offs, on bills that had been issued, and within what's owed on each.
-pub spec fn are_owed(books: Books, changes: [Change], day: Date) -> Bool {
-  can_be_added_to(books, day)
-    and (every change in changes {
-      change.event.date == day
-        and change.event.action is :write_off(_)
-        and any bill in books.bills {
-          bill.terms.number == change.bill and bill.terms.issued <= day
-        }
-    })
-    and every bill in books.bills {
-      bill.events.sum(event => event.cents) + cents_on(changes, bill.terms.number)
-        <= audit.price(bill.entries, bill.terms)
-    }
-}
-
-pub spec fn has_taken(was: Books, now: Books, changes: [Change]) -> Bool {
+// The change has gone on the end of its bill, and nothing else has altered.
+pub spec fn is_recorded(was: Books, now: Books, change: Change) -> Bool {
+  target = was.bills.find_where(bill => bill.terms.number == change.bill)
   now.unbilled == was.unbilled and now.bills.size == was.bills.size and every i, bill in was.bills {
     now.bills[i].terms == bill.terms
       and now.bills[i].entries == bill.entries
-      and now.bills[i].events == bill.events + events_for(changes, bill.terms.number)
-      and (now.bills[i].events.size > bill.events.size or now.bills[i] == bill)
+      and if target == i {
+        now.bills[i].events == bill.events + [change.event]
+      } else {
+        now.bills[i] == bill
+      }
+  }
+}
+
+// Each change in turn was recorded if it fitted by then, and was otherwise counted as a misfit.
+pub spec fn is_put_back(was: Books, changes: [Change], now: Books, misfits: Int) -> Bool {
+  last = changes.last() else return now == was and misfits == 0
+  earlier = changes[..changes.size - 1]
+  (not still_fits(now, last) and is_put_back(was, earlier, now, misfits - 1)) or any before: Books {
+    is_put_back(was, earlier, before, misfits)
+      and still_fits(before, last)
+      and is_recorded(before, now, last)
   }
 }
 
@@ -94,27 +80,12 @@ pub fn amend(books: Books, changes: [Change]) -> Amended {
     }
   }
 
-  // Write-offs of money that's owed are never left out.
-  claim every day: Date {
-    if are_owed(books, changes, day) {
-      result.misfits == 0 and has_taken(books, result.books, changes)
-    }
-  }
+  // None that still fits is left out.
+  claim is_put_back(books, changes, result.books, result.misfits)
 
   var amended = Amended { books }
   for at, change in changes {
-    invariant every day: Date {
-      if are_owed(books, changes, day) {
-        amended.misfits == 0 and has_taken(books, amended.books, changes[..at])
-      }
-    }
-
-    spec before = amended.books
-    prove every day: Date {
-      if are_owed(books, changes, day) { will_take(before, change) }
-    } by {
-      if are_owed(books, changes, day) { next_one_fits(books, before, changes, at, day) }
-    }
+    invariant is_put_back(books, changes[..at], amended.books, amended.misfits)
 
     amended.books.record(change.bill, change.event) catch _ { amended.misfits += 1 }
   }

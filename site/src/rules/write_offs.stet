@@ -4,7 +4,7 @@ import ./ages { Band, Waiting, days_between, oldest_first, unbilled_work }
 import ./audit
 import ./bills { Bill }
 import ./books { Books }
-import ./changes { Change, added_by_you }
+import ./changes { Change, added_by_you, amend, is_put_back, still_fits }
 import ./entries { Matter }
 import ./events { Event, follows, total_owed }
 import ./figures { largest_amount }
@@ -105,6 +105,10 @@ pub fn OldMoney.of(books: Books, trails: [Trail], client: Str, day: Date) -> Old
   OldMoney { client, day, unpaid, left, unbilled: old_work.sum(it => it.cents) }
 }
 
+spec fn cents_on(changes: [Change], number: Str) -> Int {
+  changes.sum(change => if change.bill == number { change.event.cents } else { 0 })
+}
+
 spec fn listed_for(balances: [Waiting], number: Str) -> Int {
   balances.sum(it => if it.bill == number { it.cents } else { 0 })
 }
@@ -119,9 +123,7 @@ pub fn write_offs(balances: [Waiting], date: Date, approver: Str) -> List<Change
   }
 
   // Those on each bill come to just what was listed for it.
-  claim every number: Text {
-    changes.cents_on(result, number) == listed_for(balances, number)
-  }
+  claim every number: Text { cents_on(result, number) == listed_for(balances, number) }
 
   claim if every it in balances { 0 < it.cents <= 1_000_000_000_00 } {
     result.size == balances.size
@@ -135,7 +137,7 @@ pub fn write_offs(balances: [Waiting], date: Date, approver: Str) -> List<Change
     var rest = balance.cents
     while rest > 0 {
       invariant every number: Text {
-        changes.cents_on(found, number)
+        cents_on(found, number)
           == listed_for(balances[..at], number)
             + if number == bill { balance.cents - rest } else { 0 }
       }
@@ -180,13 +182,20 @@ spec fn has_lost(was: [Trail], now: [Trail], cents: Int) -> Bool {
     and now.sum(it => it.flow.cash) == was.sum(it => it.flow.cash)
 }
 
+// No two bills share a number, and nothing has happened to any of them since that day.
+spec fn can_be_added_to(books: Books, day: Date) -> Bool {
+  books.bills.all_distinct(bill => bill.terms.number) and every bill in books.bills {
+    every event in bill.events { event.date <= day }
+  }
+}
+
 spec fn can_be_read(all: [Bill], day: Date) -> Bool {
   every bill in all { bill.trails(day) returns _ }
 }
 
 // What confirming does to the books that the question was asked of, if each call returns.
 pub proof fn confirming(was: Books, client: Text, day: Date, approver: Text) {
-  require changes.can_be_added_to(was, day)
+  require can_be_added_to(was, day)
   require old_balances(was, client, day) returns _
 
   spec listed = old_balances(was, client, day)
@@ -195,9 +204,9 @@ pub proof fn confirming(was: Books, client: Text, day: Date, approver: Text) {
 
   spec made = write_offs(listed, day, approver)
 
-  require changes.amend(was, made) returns _
+  require amend(was, made) returns _
 
-  spec done = changes.amend(was, made)
+  spec done = amend(was, made)
 
   require can_be_read(was.bills, day) and was.trails(day) returns _
   require can_be_read(done.books.bills, day) and done.books.trails(day) returns _
@@ -219,7 +228,8 @@ pub proof fn confirming(was: Books, client: Text, day: Date, approver: Text) {
   each_bill_is_listed_once(was, listed, client, day)
 
   // This is why `amend` leaves none of them out.
-  prove changes.are_owed(was, made, day)
+  prove are_owed(was, made, day)
+  none_is_left_out(was, done.books, made, made.size, done.misfits, day)
   all_are_taken(was, done.books, made, client, day, approver)
   bills_lose_it(was.bills, done.books.bills, client, day, approver)
   order_is_no_matter(

@@ -1,7 +1,7 @@
 part of write_offs
 
 proof fn each_bill_is_listed_once(books: Books, listed: [Waiting], client: Text, day: Date) {
-  require changes.can_be_added_to(books, day)
+  require can_be_added_to(books, day)
   require is_permutation(
     listed.map(it => facts(it)),
     owing(books.bills, client, day).map(it => facts_of(it, day)),
@@ -55,6 +55,83 @@ proof fn only_one_has_the_number(all: [Bill], at: Int, client: Text, day: Date) 
   claim due_on(all, all[at].terms.number, client, day) == due(all[at], client, day)
 }
 
+// They're that day's write-offs, on bills that had been issued, and within what's owed on each.
+spec fn are_owed(books: Books, changes: [Change], day: Date) -> Bool {
+  can_be_added_to(books, day)
+    and (every change in changes {
+      change.event.date == day
+        and change.event.action is :write_off(_)
+        and any bill in books.bills {
+          bill.terms.number == change.bill and bill.terms.issued <= day
+        }
+    })
+    and every bill in books.bills {
+      bill.events.sum(event => event.cents) + cents_on(changes, bill.terms.number)
+        <= audit.price(bill.entries, bill.terms)
+    }
+}
+
+spec fn has_taken(was: Books, now: Books, changes: [Change]) -> Bool {
+  now.unbilled == was.unbilled and now.bills.size == was.bills.size and every i, bill in was.bills {
+    now.bills[i].terms == bill.terms
+      and now.bills[i].entries == bill.entries
+      and now.bills[i].events == bill.events + events_for(changes, bill.terms.number)
+      and (now.bills[i].events.size > bill.events.size or now.bills[i] == bill)
+  }
+}
+
+spec fn events_for(changes: [Change], number: Str) -> [Event] {
+  changes.filter(change => change.bill == number).map(change => change.event)
+}
+
+// Write-offs of money that's owed are never left out. `now` has had the first `done` put back.
+proof fn none_is_left_out(
+  was: Books,
+  now: Books,
+  changes: [Change],
+  done: Int,
+  misfits: Int,
+  day: Date,
+) {
+  require 0 <= done <= changes.size and are_owed(was, changes, day)
+  require is_put_back(was, changes[..done], now, misfits)
+  claim misfits == 0 and has_taken(was, now, changes[..done])
+  decreases done
+
+  if done > 0 {
+    earlier = changes[..done - 1]
+    prove changes[..done][..done - 1] == earlier
+    if is_put_back(was, earlier, now, misfits - 1) {
+      none_is_left_out(was, now, changes, done - 1, misfits - 1, day)
+      next_one_fits(was, now, changes, done - 1, day)
+    }
+
+    prove every before: Books {
+      if is_put_back(was, earlier, before, misfits) {
+        misfits == 0 and has_taken(was, before, earlier)
+      }
+    } by {
+      none_is_left_out(was, before, changes, done - 1, misfits, day)
+    }
+  }
+}
+
+proof fn next_one_fits(was: Books, now: Books, changes: [Change], done: Int, day: Date) {
+  require 0 <= done < changes.size
+  require are_owed(was, changes, day) and has_taken(was, now, changes[..done])
+  claim still_fits(now, changes[done])
+
+  spec change = changes[done]
+  prove any bill in now.bills { bill.terms.number == change.bill }
+  if now.bills.find_where(bill => bill.terms.number == change.bill) is some(at) {
+    spec bill = now.bills[at]
+    prove every event in bill.events { event.date <= day }
+    prove cents_on(changes[..done], change.bill) + change.event.cents
+      <= cents_on(changes, change.bill)
+    bills.room_is_enough(bill, change.event)
+  }
+}
+
 proof fn all_are_taken(
   was: Books,
   now: Books,
@@ -63,21 +140,19 @@ proof fn all_are_taken(
   day: Date,
   approver: Text,
 ) {
-  require changes.has_taken(was, now, made)
+  require has_taken(was, now, made)
   require every change in made {
     change.event.date == day and change.event.action == :write_off(approver)
   }
 
-  require every bill in was.bills {
-    changes.cents_on(made, bill.terms.number) == due(bill, client, day)
-  }
+  require every bill in was.bills { cents_on(made, bill.terms.number) == due(bill, client, day) }
 
   claim is_written_off(was, now, client, day, approver)
 
   prove every i, bill in was.bills {
     has_written_off(bill, now.bills[i], due(bill, client, day), day, approver)
   } by {
-    spec added = changes.events_for(made, bill.terms.number)
+    spec added = events_for(made, bill.terms.number)
     prove now.bills[i].events[bill.events.size..] == added
   }
 }
