@@ -1,7 +1,6 @@
 // Sorting a sheet's rows changes nothing that the page shows.
-import json
-import test_tabs { css, open_blank_tab }
-import ./pages { open_sheet, reconciliation }
+import test_tabs { css }
+import ./pages { open_saved, open_sheet, reconciliation }
 import ./rules/books { Books }
 import ./rules/changes { Change }
 import ./rules/events { Event }
@@ -62,9 +61,7 @@ test "if a saved sheet no longer fits by a cent, the page names the row" with te
 test "if a saved change no longer fits by a cent, the page says so" with test_tabs {
   event = Event { date: day("2026-02-28"), action: :aimed_cut("T2", "Pat"), cents: 133_34 }
   sheet = Sheet { name: "small.csv", text: t2_first }
-  tab = open_blank_tab()
-  tab.store(:local, "books", json.encode(Saved { sheet, changes: [Change { bill: "B1", event }] }))
-  tab.visit("/")
+  tab = open_saved(Saved { sheet, changes: [Change { bill: "B1", event }] })
   expect tab.has_text(css("#changes"), "1 no longer fit")
   expect reconciliation(tab) == "$300.00 $0.00 $100.00 $200.00 $0.00"
 }

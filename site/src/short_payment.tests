@@ -1,6 +1,6 @@
 // A client disputes an entry and pays for the others, and a partner cuts it afterwards.
 import test_tabs { BrowserTab, css }
-import ./pages { open_sheet, reconciliation, table_rows }
+import ./pages { open_sheet, reconciliation, table_rows, type_change }
 import ./rules/flow { Flow }
 import ./rules/helpers { day }
 import ./sheet/reading { read_books }
@@ -98,8 +98,7 @@ test "the page has the only loss under Ann, or under Quinn, and none in February
 fn try_cut(paid: Str, dollars: Str) -> BrowserTab {
   tab = open_sheet(sheet([pay(paid)]))
   tab.click("Open bill B1")
-  tab.type("Try a change", "Entry cut")
-  tab.type("Amount", dollars)
+  type_change(tab, "Entry cut", dollars)
   tab
 }
 

@@ -1,11 +1,9 @@
 // Sessions of generated steps, after each of which the page has to be truthful about what's saved.
-import json
 import random
 import test_tabs { BrowserTab, css, open_tab }
-import ../pages { cash, choose_file, open_sheet, pay }
+import ../pages { cash, choose_file, click_if_there, open_sheet, pay, stored }
 import ../quiet_firm { quiet_firm }
 import ../rules/figures { read_hundredths, two_places }
-import ../rules/saved { Saved }
 
 with test_tabs
 
@@ -30,16 +28,12 @@ fn shown(tab: BrowserTab) -> Summary {
   Summary { is_zed: tab.count(css(".by-client .name", text: "Zed")) > 0, paid: cents - 400_00 }
 }
 
-fn stored(tab: BrowserTab) -> Summary {
-  saved = json.decode<Saved>(tab.stored(:local, "books") else "")
+fn kept(tab: BrowserTab) -> Summary {
+  saved = stored(tab)
   Summary {
     is_zed: (saved.sheet?.text else "").contains("Zed"),
     paid: saved.changes.sum(change => change.event.cents),
   }
-}
-
-fn click_if_there(tab: BrowserTab, label: Str) {
-  if tab.count(css("button", text: label)) > 0 { tab.click(css("button", text: label)) }
 }
 
 // Returns true if the reader agreed to a question that spoke of another tab.
@@ -47,10 +41,7 @@ fn take_step(tab: BrowserTab, step: Step, number: Int) -> Bool {
   click_if_there(tab, "Dismiss")
   tab.set_storage_full(step.is_full)
   match step.act {
-    :pay => {
-      pay(tab, "B3", two_places(2.pow(number)))
-      tab.click("Close")
-    }
+    :pay => pay(tab, "B3", two_places(2.pow(number)))
     :undo => {
       tab.click("Open bill B3")
       click_if_there(tab, "Undo")
@@ -67,7 +58,7 @@ fn take_step(tab: BrowserTab, step: Step, number: Int) -> Bool {
 }
 
 fn is_truthful(tab: BrowserTab) -> Bool {
-  tab.is_visible(css(".unsaved")) == (shown(tab) != stored(tab))
+  tab.is_visible(css(".unsaved")) == (shown(tab) != kept(tab))
 }
 
 test "the page says that its books aren't saved just when they aren't" {
@@ -90,15 +81,15 @@ test "of two tabs, neither loses the other's work unasked, or stops saving witho
   for number in 0..14 {
     (at, step) = (dice.below(2), Step.drawn(edit dice))
     (tab, other) = (tabs[at], tabs[1 - at])
-    (was_stored, was_shown, others) = (stored(tab), shown(tab), shown(other))
+    (was_stored, was_shown, others) = (kept(tab), shown(tab), shown(other))
     known[at] |= was_shown.paid
     known[1 - at] |= others.paid
     if take_step(tab, step, number) { known[at] |= was_stored.paid }
 
     expect is_truthful(tab) and is_truthful(other)
-    expect (was_stored.paid & ~stored(tab).paid & ~known[at]) == 0
-    expect shown(other) == if others == was_stored { stored(tab) } else { others }
-    if not step.is_full and shown(tab) != was_shown and shown(tab) != stored(tab) {
+    expect (was_stored.paid & ~kept(tab).paid & ~known[at]) == 0
+    expect shown(other) == if others == was_stored { kept(tab) } else { others }
+    if not step.is_full and shown(tab) != was_shown and shown(tab) != kept(tab) {
       expect tab.has_text(css(".unsaved"), another_tab)
     }
   }

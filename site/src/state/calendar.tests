@@ -1,9 +1,11 @@
 // Books whose last month isn't over yet.
 import clock { FakeClock }
-import json
 import test_tabs { BrowserTab, css, open_blank_tab, open_tab, wait }
 import time
-import ../pages { cash, choose_bar, choose_file, open_sheet, pay, reconciliation, table_rows }
+import ../pages {
+  add_change, cash, choose_bar, choose_file, download, open_sheet, question, reconciliation,
+  save_elsewhere,
+}
 import ../quiet_firm { quiet_firm }
 import ../rules/changes { Change }
 import ../rules/events { Event }
@@ -18,15 +20,20 @@ fn clock_at(moment: Str) -> FakeClock {
   FakeClock { ms: (time.parse(moment) else panic("that isn't a moment")).ms() }
 }
 
+// The device is in this time zone before the page loads.
+fn open_in(zone: Str) -> BrowserTab {
+  tab = open_blank_tab()
+  tab.set_time_zone(zone)
+  tab.visit("/")
+  choose_file(tab, quiet_firm)
+  tab
+}
+
 fn as_of(tab: BrowserTab) -> Text { tab.texts(css(".day b")).join("") }
 
 // Each unpaid bill, with its age.
 fn ages(tab: BrowserTab) -> Text {
   tab.texts(css("#unpaid tbody td:is(:nth-child(1), :nth-child(3))")).join(" ")
-}
-
-fn question(tab: BrowserTab) -> List<Text> {
-  table_rows(tab, "old-bills") + tab.texts(css("#write-off-totals dd"))
 }
 
 test "current books are aged to today, and a change keeps the day that it was made"
@@ -36,14 +43,17 @@ test "current books are aged to today, and a change keeps the day that it was ma
   expect as_of(tab) == "Jun 20, 2026" and ages(tab) == "B4 112 B1 112 B2 81 B3 80"
   choose_bar(tab, "client", "Acme")
   tab.click(ask)
-  expect question(tab) == ["B1 | Lease · Pat | 112 | $400.00", "$400.00", "$900.00"]
+  expect question(tab) == [
+    "B1 | Lease · Pat | 112 | $400.00",
+    "Total to write off $400.00 Still outstanding $900.00",
+    "Pat",
+  ]
   tab.click("Write them off")
   tab.click("Bill Acme: Lease, led by Pat")
   tab.click("Raise the bill")
   tab.click("Close")
   expect ages(tab) == "B2 81 B3 80 B5 0"
-  tab.click("Download CSV")
-  sheet = tab.downloads()[0].text().replace("\"", "")
+  sheet = download(tab).replace("\"", "")
   expect sheet.contains("write-off,'2026-06-20,'B1,") and sheet.contains("bill,'2026-06-20,'B5,")
 
   wait(24h)
@@ -58,7 +68,11 @@ test "current books are aged to today, and a change keeps the day that it was ma
   expect as_of(later) == "Jun 30, 2026"
   choose_bar(later, "client", "Acme")
   later.click(ask)
-  expect question(later) == ["B2 | Claim · Quinn | 91 | $500.00", "$500.00", "$400.00"]
+  expect question(later) == [
+    "B2 | Claim · Quinn | 91 | $500.00",
+    "Total to write off $500.00 Still outstanding $400.00",
+    "Quinn",
+  ]
 }
 
 test "books with a record that's later than today are as of that record"
@@ -74,14 +88,12 @@ test "books with a record that's later than today are as of that record"
 test "today is the device's own, and a page that's left open moves on at its midnight"
     with Clock = clock_at("2026-06-21T06:50:30Z") {
   set_time_limit(120s)
-  tab = open_blank_tab()
-  tab.set_time_zone("America/Los_Angeles")
-  tab.visit("/")
-  choose_file(tab, quiet_firm)
+  tab = open_in("America/Los_Angeles")
   wait(9m)
   expect as_of(tab) == "Jun 20, 2026"
   wait(31s)
-  pay(tab, "B3", "10")
+  tab.click("Open bill B3")
+  add_change(tab, "Payment", "10")
   expect as_of(tab) == "Jun 21, 2026"
   expect tab.texts(css(".history li")).has("Payment −$10.00 Jun 21, 2026 · Added by you")
 }
@@ -89,13 +101,14 @@ test "today is the device's own, and a page that's left open moves on at its mid
 test "write-offs that are confirmed after midnight have the date that the question gave"
     with Clock = clock_at("2026-06-29T18:29:00Z") {
   set_time_limit(120s)
-  tab = open_blank_tab()
-  tab.set_time_zone("Asia/Kolkata")
-  tab.visit("/")
-  choose_file(tab, quiet_firm)
+  tab = open_in("Asia/Kolkata")
   choose_bar(tab, "client", "Acme")
   tab.click(ask)
-  expect question(tab) == ["B1 | Lease · Pat | 121 | $400.00", "$400.00", "$900.00"]
+  expect question(tab) == [
+    "B1 | Lease · Pat | 121 | $400.00",
+    "Total to write off $400.00 Still outstanding $900.00",
+    "Pat",
+  ]
   wait(2m)
   tab.click("Write them off")
   expect reconciliation(tab) == "$1,700.00 $0.00 $400.00 $900.00 $400.00"
@@ -115,7 +128,7 @@ test "a change that's dated later than today holds the last stop, until it's und
   }
 
   saved = Saved { sheet: Sheet { name: "a.csv", text: quiet_firm }, changes: [change] }
-  tab.store(:local, "books", json.encode(saved))
+  save_elsewhere(tab, saved)
   expect as_of(tab) == "Jun 30, 2026" and cash(tab) == "$410.00"
   tab.click("Open bill B3")
   tab.click("Undo your last change")

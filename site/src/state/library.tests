@@ -1,16 +1,12 @@
 import json
-import test_tabs { BrowserTab, css, open_blank_tab, open_tab }
-import ../pages { add_cut, choose_bar, choose_file, open_small_firm, reconciliation }
+import test_tabs { css, open_tab }
+import ../pages {
+  add_change, add_cut, choose_bar, choose_file, open_small_firm, open_stored, reconciliation,
+  save_elsewhere, stored,
+}
 import ../small_firm { small_firm }
 
 with test_tabs
-
-fn stored(tab: BrowserTab) -> Saved { json.decode<Saved>(tab.stored(:local, "books") else "") }
-
-// Another tab saves this while `tab` is frozen, as a browser may leave a tab that's out of sight.
-fn save_unheard(tab: BrowserTab, theirs: Saved) {
-  tab.store(:local, "books", json.encode(theirs), is_heard: false)
-}
 
 test "a question that was left open doesn't discard what another tab has added since" {
   set_time_limit(120s)
@@ -32,7 +28,7 @@ test "a cut isn't put on another firm's bill that has the same number" {
   tab.click("Open bill B3")
   tab.type("Amount", "50")
   theirs = Saved { sheet: Sheet { name: "zed.csv", text: small_firm.replace("Acme", "Zed") } }
-  save_unheard(tab, theirs)
+  save_elsewhere(tab, theirs, is_heard: false)
   tab.click("Add to the bill")
   expect stored(tab) == theirs
   expect tab.texts(css(".masthead p")) == ["zed.csv"]
@@ -45,7 +41,7 @@ test "undo doesn't take back a change that this tab has never shown" {
   var theirs = stored(tab)
   theirs.changes.push(copy theirs.changes[0])
   tab.click("Open bill B3")
-  save_unheard(tab, theirs)
+  save_elsewhere(tab, theirs, is_heard: false)
   tab.click("Undo your last change")
   expect stored(tab) == theirs
   expect tab.is_visible("Another tab has changed the books, so that wasn't done.")
@@ -57,13 +53,6 @@ const sample = "$4,268,222.50 $75,297.50 $828,039.86 $895,645.91 $2,619,834.23"
 
 // Books that began as the sample's download have the sample's bill numbers.
 const own_payment = `{"bill":"B-086","event":{"date":"2026-12-31","action":"payment","cents":100}}`
-
-fn open_stored(text: Str) -> BrowserTab {
-  tab = open_blank_tab()
-  tab.store(:local, "books", text)
-  tab.visit("/")
-  tab
-}
 
 fn with_sheet(text: Str, changes: Str) -> Text {
   "\{\"sheet\":{json.encode(Sheet { name: "a.csv", text })},\"trials\":[{changes}]}"
@@ -93,10 +82,7 @@ test "whatever is wrong with what's saved, it and the sample leave no mark on ea
   tab = open_stored(damaged)
   expect reconciliation(tab) == sample and tab.count(css("#changes")) == 0
   tab.click("Open bill B-086")
-  if tab.count(css("dialog form")) > 0 {
-    tab.type("Amount", "5")
-    tab.click("Add to the bill")
-  }
+  if tab.count(css("dialog form")) > 0 { add_change(tab, "General cut", "5") }
 
   // If it isn't even a Saved, the storage library moves it aside before the next save.
   key = if json.try_decode<Saved>(damaged) is none { "books.unread" } else { "books" }

@@ -1,7 +1,10 @@
 // Bills that a reader has raised, as they're kept in the browser.
 import json
-import test_tabs { BrowserTab, css, open_blank_tab }
-import ../pages { add_cut, bands, choose_bar, choose_file, reconciliation }
+import test_tabs { css }
+import ../pages {
+  add_cut, bands, choose_bar, choose_file, notice, open_saved, open_stored, reconciliation,
+  save_elsewhere, stored,
+}
 import ../quiet_firm { quiet_firm, with_old_work }
 import ../rules/bills { Terms }
 import ../rules/changes { Change }
@@ -22,23 +25,14 @@ fn hourly(number: Str, entries: List<Text>, events: List<Event> = []) -> Raised 
   Raised { terms, entries, events }
 }
 
-fn saved_with(raised: List<Raised>, changes: List<Change> = [], text: Str = waiting_firm) -> Text {
-  json.encode(Saved { sheet: Sheet { name: "a.csv", text }, changes, raised })
+fn saved_with(raised: List<Raised>, changes: List<Change> = [], text: Str = waiting_firm) -> Saved {
+  Saved { sheet: Sheet { name: "a.csv", text }, changes, raised }
 }
-
-fn open_saved(text: Str) -> BrowserTab {
-  tab = open_blank_tab()
-  tab.store(:local, "books", text)
-  tab.visit("/")
-  tab
-}
-
-fn notice(tab: BrowserTab) -> Text { tab.texts(css("#changes span")).join("") }
 
 test "what was saved before bills could be raised still opens" {
   change = `{"bill":"B1","event":{"date":"2026-06-30","action":"payment","cents":100}}`
   sheet = json.encode(Sheet { name: "a.csv", text: waiting_firm })
-  tab = open_saved("\{\"sheet\":{sheet},\"trials\":[{change}]}")
+  tab = open_stored("\{\"sheet\":{sheet},\"trials\":[{change}]}")
   expect reconciliation(tab) == "$2,300.00 $0.00 $0.00 $1,899.00 $401.00"
 }
 
@@ -46,7 +40,7 @@ test "a raised bill and its payment are read and written in the form that's alre
   set_time_limit(120s)
   raised = `[{"terms":{"number":"B5","issued":"2026-06-30","basis":"hourly","agreed_by":"Pat"},"entries":["T6"],"events":[{"date":"2026-06-30","action":"payment","cents":4000,"note":"Added by you"}]}]`
   sheet = json.encode(Sheet { name: "a.csv", text: quiet_firm })
-  tab = open_saved("\{\"sheet\":{sheet},\"trials\":[],\"raised\":{raised}}")
+  tab = open_stored("\{\"sheet\":{sheet},\"trials\":[],\"raised\":{raised}}")
   expect notice(tab) == "You've added 2 changes to these books."
   expect reconciliation(tab) == "$2,400.00 $0.00 $0.00 $1,960.00 $440.00"
 
@@ -75,7 +69,7 @@ test "a raised bill says who added it, and undo takes back its changes and then 
   expect reconciliation(tab) == untouched and tab.count(css("dialog, #changes")) == 0
 
   // Another tab uses the number again.
-  tab.store(:local, "books", saved_with([hourly("B2", ["T5"])]))
+  save_elsewhere(tab, saved_with([hourly("B2", ["T5"])]))
   expect tab.is_visible("Open bill B2") and tab.count(css("dialog")) == 0
 }
 
@@ -90,7 +84,7 @@ test "a raised bill isn't discarded without asking" {
     tab.click("Cancel")
   }
 
-  expect tab.stored(:local, "books") == saved
+  expect stored(tab) == saved
   choose_file(tab, waiting_firm)
   tab.click("Discard")
   expect reconciliation(tab) == untouched
@@ -145,8 +139,8 @@ test "write-offs go on the right raised bill, even if another tab has only just 
   tab = open_saved(saved)
   choose_bar(tab, "client", "Acme")
   tab.click("Write off over 90 days")
-  tab.store(:local, "books", saved_with([], text: with_old_work))
-  tab.store(:local, "books", saved, is_heard: false)
+  save_elsewhere(tab, saved_with([], text: with_old_work))
+  save_elsewhere(tab, saved, is_heard: false)
   tab.click("Write them off")
   expect reconciliation(tab) == "$1,900.00 $0.00 $1,100.00 $400.00 $400.00"
   expect notice(tab) == "You've added 4 changes to these books."

@@ -1,15 +1,14 @@
 // What the page does when the browser won't keep the books.
 import test_tabs { BrowserTab, css, open_tab }
-import ../pages { cash, choose_bar, choose_file, open_sheet, pay, reconciliation, table_rows }
+import ../pages {
+  add_change, cash, choose_bar, choose_file, click_if_there, download, notice, open_sheet, pay,
+  reconciliation, table_rows,
+}
 import ../quiet_firm { quiet_firm }
 
 with test_tabs
 
 fn is_warned(tab: BrowserTab) -> Bool { tab.is_visible(css(".top .unsaved")) }
-
-fn dismiss_all(tab: BrowserTab) {
-  if tab.count(css("button", text: "Dismiss")) > 0 { tab.click("Dismiss") }
-}
 
 test "books that couldn't be saved go on saying so while they're changed, until others are saved" {
   set_time_limit(120s)
@@ -17,13 +16,12 @@ test "books that couldn't be saved go on saying so while they're changed, until 
   tab.set_storage_full(true)
   choose_file(tab, quiet_firm)
   expect is_warned(tab)
-  dismiss_all(tab)
+  click_if_there(tab, "Dismiss")
   choose_bar(tab, "client", "Acme")
   tab.click("Write off over 90 days")
   tab.click("Write them off")
   expect reconciliation(tab) == "$1,700.00 $0.00 $900.00 $400.00 $400.00" and is_warned(tab)
-  tab.click("Download CSV")
-  expect tab.downloads()[0].text().lines().count(row => row.contains("write-off")) == 2
+  expect download(tab).lines().count(row => row.contains("write-off")) == 2
   expect is_warned(tab)
 
   tab.set_storage_full(false)
@@ -41,8 +39,7 @@ test "a payment that found no room is saved with the next one that does" {
   pay(tab, "B3", "10")
   expect cash(tab) == "$410.00" and is_warned(tab)
   tab.set_storage_full(false)
-  tab.type("Amount", "20")
-  tab.click("Add to the bill")
+  pay(tab, "B3", "20")
   expect not is_warned(tab)
   tab.reload()
   expect cash(tab) == "$430.00"
@@ -58,7 +55,8 @@ test "on a phone, the warning is in sight wherever a change is added, and offers
   tab = open_sheet(quiet_firm)
   tab.resize(320, 568)
   tab.set_storage_full(true)
-  pay(tab, "B1", "10")
+  tab.click("Open bill B1")
+  add_change(tab, "Payment", "10")
   expect is_in_window(tab, css("dialog .unsaved")) and is_in_window(tab, "Add to the bill")
   tab.click(css("dialog .unsaved button"))
   expect tab.downloads()[0].text().contains("10.00")
@@ -84,7 +82,6 @@ fn parted_tabs() -> (BrowserTab, BrowserTab) {
   choose_file(first, quiet_firm.replace("Bolt", "Cog"))
   first.set_storage_full(false)
   pay(second, "B2", "200")
-  second.click("Close")
   (first, second)
 }
 
@@ -110,7 +107,8 @@ test "unsaved books can still be changed once another tab has saved, and neither
   set_time_limit(120s)
   (first, second) = parted_tabs()
   theirs = second.stored(:local, "books")
-  pay(first, "B3", "10")
+  first.click("Open bill B3")
+  add_change(first, "Payment", "10")
   expect first.has_text(css("dialog .unsaved"), "Another tab has changed the books")
   first.click("Close")
   for button in ["Keep these", "Show the other tab's", "Back to the sample"] {
@@ -129,7 +127,8 @@ test "either tab's books can be chosen, even from an open bill, and then both ta
   (button, chosen) =
     each(("Keep these", "Acme Cog $410.00"), ("Show the other tab's", "Acme Bolt $600.00"))
   (first, second) = parted_tabs()
-  pay(first, "B3", "10")
+  first.click("Open bill B3")
+  add_change(first, "Payment", "10")
   first.click(css("dialog button", text: button))
   first.click("Discard")
   for tab in [first, second] {
@@ -156,7 +155,8 @@ test "undoing the only unsaved change leaves nothing to warn of, though there's 
   set_time_limit(120s)
   tab = open_sheet(quiet_firm)
   tab.set_storage_full(true)
-  pay(tab, "B3", "10")
+  tab.click("Open bill B3")
+  add_change(tab, "Payment", "10")
   expect is_warned(tab)
   tab.click("Undo your last change")
   expect not is_warned(tab)
@@ -178,8 +178,7 @@ test "a raised bill and its payment are kept over another tab's, which can then 
   first.set_storage_full(true)
   first.click("Bill Acme: Lease, led by Pat")
   first.click("Raise the bill")
-  first.click("Close")
-  pay(first, "B5", "40")
+  add_change(first, "Payment", "40")
   first.click("Close")
   first.set_storage_full(false)
   pay(second, "B2", "200")
@@ -187,7 +186,7 @@ test "a raised bill and its payment are kept over another tab's, which can then 
   first.click("Discard")
 
   second.reload()
-  expect second.is_visible("You've added 2 changes to these books.") and cash(second) == "$440.00"
+  expect notice(second) == "You've added 2 changes to these books." and cash(second) == "$440.00"
   expect table_rows(second, "unpaid").has("B5 | Acme Lease · Pat | 0 | $60.00")
   expect table_rows(second, "unpaid").has("B2 | Acme Claim · Quinn | 91 | $500.00")
   second.click("Open bill B5")
@@ -202,13 +201,14 @@ test "undoing all that wasn't saved brings in the other tab's books, with no que
   set_time_limit(120s)
   (first, second) = (open_sheet(quiet_firm), open_tab("/"))
   first.set_storage_full(true)
-  pay(first, "B3", "10")
+  first.click("Open bill B3")
+  add_change(first, "Payment", "10")
   first.set_storage_full(false)
   pay(second, "B2", "200")
   expect cash(first) == "$410.00"
   expect first.has_text(css("dialog .unsaved"), "Another tab has changed the books")
   first.click("Undo your last change")
   first.click("Close")
-  expect cash(first) == "$600.00" and first.is_visible("You've added 1 change to these books.")
+  expect cash(first) == "$600.00" and notice(first) == "You've added 1 change to these books."
   expect first.count(css("dialog, .unsaved")) == 0
 }

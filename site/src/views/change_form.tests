@@ -1,7 +1,8 @@
-import json
 import test_tabs { css, open_tab }
-import ../pages { add_cut, open_small_firm, reconciliation, table_rows }
-import ../rules/saved { Saved }
+import ../pages {
+  add_change, add_cut, add_to, open_small_firm, pay, reconciliation, save_elsewhere, stored,
+  table_rows, type_change,
+}
 
 with test_tabs
 
@@ -108,9 +109,7 @@ test "each kind of cut is under the partner who was chosen to approve it" {
   tab.click("Open bill B3")
   tab.type("Approved by", "Pat")
   for (kind, amount) in [("Entry cut", "1"), ("General cut", "2"), ("Write-off", "4")] {
-    tab.type("Try a change", kind)
-    tab.type("Amount", amount)
-    tab.click("Add to the bill")
+    add_change(tab, kind, amount)
   }
 
   expect tab.texts(css(".history li"))[2..] == [
@@ -125,17 +124,16 @@ test "two tabs can't both collect the same balance" {
   tabs = [open_small_firm(), open_tab("/")]
   for tab in tabs {
     tab.click("Open bill B3")
-    tab.type("Try a change", "Payment")
-    tab.type("Amount", "600")
+    type_change(tab, "Payment", "600")
   }
 
   tabs[0].click("Add to the bill")
   expect tabs[1].is_visible("That won't fit: only $50.00 is still owed on it.")
 
   // No tab would save the payment again, but a copy that's been edited to have it counts it once.
-  var saved = json.decode<Saved>(tabs[0].stored(:local, "books") else "")
+  var saved = stored(tabs[0])
   saved.changes.push(copy saved.changes[0])
-  tabs[1].store(:local, "books", json.encode(saved))
+  save_elsewhere(tabs[1], saved)
   tabs[1].click("Close")
   expect reconciliation(tabs[1]) == "$5,700.00 $150.00 $1,960.00 $1,550.00 $2,340.00"
   expect tabs[1].has_text(css("#changes"), "1 no longer fit")
@@ -147,16 +145,9 @@ test "two tabs can't both collect the same balance" {
 test "undo takes back only the latest change to the open bill" {
   set_time_limit(120s)
   tab = open_small_firm()
-  for (bill, kind, amount) in [
-    ("B2", "Write-off", "10"), ("B2", "Payment", "20"), ("B3", "Payment", "40"),
-  ] {
-    tab.click("Open bill {bill}")
-    tab.type("Try a change", kind)
-    tab.type("Amount", amount)
-    tab.click("Add to the bill")
-    tab.click("Close")
-  }
-
+  add_to(tab, "B2", "Write-off", "10")
+  pay(tab, "B2", "20")
+  pay(tab, "B3", "40")
   tab.click("Open bill B2")
   tab.click("Undo your last change")
   tab.click("Close")
@@ -167,8 +158,7 @@ test "a change that can't be saved still counts, and the page says so" {
   tab = open_small_firm()
   tab.set_storage_full(true)
   tab.click("Open bill B3")
-  tab.type("Amount", "50")
-  tab.click("Add to the bill")
+  add_change(tab, "General cut", "50")
   expect tab.has_text(css("dialog .unsaved"), "These books aren't saved.")
   expect tab.texts(css(".history li")).last() == "Still owed $600.00 As of Apr 30, 2026"
 }

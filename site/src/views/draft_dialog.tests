@@ -1,6 +1,7 @@
 import test_tabs { BrowserTab, css, open_tab }
 import ../pages {
-  bands, choose_band, choose_bar, choose_file, open_sheet, reconciliation, table_rows,
+  add_change, bands, choose_band, choose_bar, choose_file, download, losses, open_sheet,
+  reconciliation, table_rows,
 }
 import ../quiet_firm { quiet_firm }
 import ../waiting_firm { waiting_firm }
@@ -24,9 +25,6 @@ fn status(tab: BrowserTab) -> Text { tab.texts(css("#draft-hint")).join("") }
 fn amounts(tab: BrowserTab) -> List<Text> {
   table_rows(tab, "draft-lines").map(row => Text(row.cut_text(" | ").1 else ""))
 }
-
-// Each person's name and their whole loss.
-fn losses(tab: BrowserTab) -> List<Text> { tab.texts(css("#people tbody :is(.name, b)")) }
 
 fn unpaid(tab: BrowserTab) -> List<Text> {
   table_rows(tab, "unpaid").map(row => row.replace(" | Acme Lease · Pat", ""))
@@ -167,12 +165,8 @@ test "raised bills are cut and paid, outlast a reload and a download, and are un
   tab = open_draft()
   tab.click("Bill T4, Bo")
   tab.click("Raise the bill")
-  for (kind, amount) in [("Entry cut", "90"), ("Payment", "225")] {
-    tab.type("Try a change", kind)
-    tab.type("Amount", amount)
-    tab.click("Add to the bill")
-  }
-
+  add_change(tab, "Entry cut", "90")
+  add_change(tab, "Payment", "225")
   expect tab.texts(css("#lines tbody .step-cash")) == ["–", "$90.00", "$135.00"]
   tab.click("Close")
   tab.click(bill_acme)
@@ -182,9 +176,8 @@ test "raised bills are cut and paid, outlast a reload and a download, and are un
   tab.reload()
   expect_both_bills(tab)
 
-  tab.click("Download CSV")
   fresh = open_tab("/", browser: "fresh")
-  choose_file(fresh, tab.downloads()[0].text())
+  choose_file(fresh, download(tab))
   expect_both_bills(fresh)
 
   tab.click("Open unpaid bill B2")
@@ -212,8 +205,7 @@ test "raised bills are downloaded by date and number, and listed by age and amou
     tab.click("Close")
   }
 
-  tab.click("Download CSV")
-  rows = tab.downloads()[0].text().replace("\"", "").lines().map(row => row.split(',').list())
+  rows = download(tab).replace("\"", "").lines().map(row => row.split(',').list())
   expect rows.filter(cells => cells[0] == "bill").map(cells => Text(cells[2])).join(" ")
     == "'B1 'B4 'B2 'B3 'B10 'B9"
   expect tab.texts(css("#unpaid tbody .link")) == ["B4", "B1", "B2", "B3", "B9", "B10"]

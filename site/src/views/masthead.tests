@@ -1,5 +1,7 @@
 import test_tabs { css, open_tab }
-import ../pages { chips, choose_bar, choose_file, open_small_firm, reconciliation }
+import ../pages {
+  add_cut, chips, choose_bar, choose_file, download, open_small_firm, reconciliation,
+}
 import ../small_firm { small_firm }
 
 with test_tabs
@@ -38,16 +40,12 @@ test "a misspelled column doesn't make the discounts vanish without a word" {
 
 test "changes are in the download, and aren't discarded without asking" {
   tab = open_small_firm()
-  tab.click("Open bill B3")
-  tab.type("Amount", "12.34")
-  tab.click("Add to the bill")
-  tab.click("Close")
+  add_cut(tab, "B3", "12.34")
   choose_file(tab, one_entry)
   tab.click("Cancel")
   tab.click("Back to the sample")
   tab.click("Cancel")
-  tab.click("Download CSV")
-  sheet = tab.downloads()[0].text().replace("\"", "")
+  sheet = download(tab).replace("\"", "")
   expect sheet.contains("general cut,'2026-04-30,'B3,,,,,,,,,,,12.34,Quinn")
   choose_file(tab, small_firm)
   tab.click("Discard")

@@ -1,7 +1,7 @@
-import json
 import test_tabs { BrowserTab, css, open_tab }
 import ../pages {
-  bands, choose_band, choose_bar, choose_file, choose_step, open_sheet, reconciliation, table_rows,
+  bands, choose_band, choose_bar, choose_file, choose_step, download, losses, notice, open_saved,
+  open_sheet, pay, question, reconciliation, table_rows,
 }
 import ../quiet_firm { quiet_firm, with_old_work }
 import ../rules/bills { Terms }
@@ -29,18 +29,7 @@ fn open_acme(sheet: Str = quiet_firm) -> BrowserTab {
   tab
 }
 
-// Its rows, its totals and its approver.
-fn question(tab: BrowserTab) -> List<Text> {
-  totals = tab.texts(css("#write-off-totals :is(dt, dd)")).join(" ")
-  table_rows(tab, "old-bills") + [totals, tab.value("Approved by")]
-}
-
 fn hint(tab: BrowserTab) -> Text { tab.texts(css("#write-off-hint")).join("") }
-
-fn notice(tab: BrowserTab) -> Text { tab.texts(css("#changes span")).join("") }
-
-// Each person's name and their whole loss.
-fn losses(tab: BrowserTab) -> List<Text> { tab.texts(css("#people tbody :is(.name, b)")) }
 
 fn write_off_as_quinn(tab: BrowserTab) {
   tab.click(ask)
@@ -87,9 +76,8 @@ test "the write-offs are shared as usual, and outlast a reload and a download" {
   tab.reload()
   expect_written_off(tab)
 
-  tab.click("Download CSV")
   fresh = open_tab("/", browser: "fresh")
-  choose_file(fresh, tab.downloads()[0].text())
+  choose_file(fresh, download(tab))
   expect_written_off(fresh)
 }
 
@@ -152,10 +140,7 @@ test "nothing is written off if another tab has paid since, even if this one has
   (first, second) = (open_acme(), open_tab("/"))
   before = first.stored(:local, "books") else ""
   first.click(ask)
-  second.click("Open bill B2")
-  second.type("Try a change", "Payment")
-  second.type("Amount", "200")
-  second.click("Add to the bill")
+  pay(second, "B2", "200")
   theirs = second.stored(:local, "books") else ""
   if each(false, true) {
     first.store(:local, "books", before)
@@ -207,12 +192,7 @@ test "an old bill that you raised is written off with the others" {
   set_time_limit(120s)
   terms = Terms { number: "B5", issued: day("2026-03-31"), basis: :hourly, agreed_by: "Pat" }
   sheet = Sheet { name: "a.csv", text: with_old_work }
-  tab = open_sheet(quiet_firm)
-  tab.store(:local, "books", json.encode(Saved {
-    sheet,
-    raised: [Raised { terms, entries: ["T7"] }],
-  }))
-
+  tab = open_saved(Saved { sheet, raised: [Raised { terms, entries: ["T7"] }] })
   choose_bar(tab, "client", "Acme")
   write_off_as_quinn(tab)
   expect reconciliation(tab) == "$1,900.00 $0.00 $1,100.00 $400.00 $400.00"
