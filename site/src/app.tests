@@ -38,7 +38,6 @@ test "the largest amounts are exact to the cent in the browser's own arithmetic"
 }
 
 test "the page and a bill both fit a phone" {
-  set_time_limit(120s)
   tab = open_small_firm()
   tab.resize(360, 800)
   expect not tab.overflows_horizontally(css("html"))
@@ -47,7 +46,7 @@ test "the page and a bill both fit a phone" {
 }
 
 test "clicking and typing at random breaks nothing" {
-  set_time_limit(120s)
+  set_time_limit(120s)  // Fifty steps in Chromium can take ten seconds.
   open_small_firm().run_random_steps(50)
 }
 
@@ -58,7 +57,6 @@ fn is_reconciled(tab: BrowserTab) -> Bool {
 }
 
 test "the sample's figures reconcile on the screen as the reader digs in" {
-  set_time_limit(120s)
   tab = open_tab("/")
   expect is_reconciled(tab)
   choose_step(tab, :aimed_cut)

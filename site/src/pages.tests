@@ -1,5 +1,8 @@
 // Helpers for the page tests. Most of those open one of three firms whose figures are worked out by
 // hand, in small_firm.tests, waiting_firm.tests and quiet_firm.tests.
+//
+// Each run of a test has 30 seconds. The few that take about ten set a longer limit, so that they
+// still pass on a slower machine.
 import json
 import test_tabs { BrowserTab, css, open_blank_tab }
 import ./rules/saved { Saved, Sheet }

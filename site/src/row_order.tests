@@ -53,7 +53,6 @@ test "ids are compared as text, and not as numbers or without their case" {
 const t2_first = [header, work("T2", 2), work("T1", 1), bill_row, general_cut].join("\n")
 
 test "if a saved sheet no longer fits by a cent, the page names the row" with test_tabs {
-  set_time_limit(120s)
   tab = open_sheet("{t2_first}\n{cut("T2", "133.34")}")
   expect tab.is_visible("small.csv: Row 6: at most $133.33 can be cut from that entry.")
 }

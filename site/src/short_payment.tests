@@ -131,7 +131,6 @@ test "the history says how much cash each cut moved, if it moved any" with test_
 }
 
 test "a cut that moves cash is kept after a reload, and undo puts the cash back" with test_tabs {
-  set_time_limit(120s)
   cash = css("#lines tbody .step-cash")
   tab = try_cut(paid: "900", dollars: "100")
   tab.click("Add to the bill")

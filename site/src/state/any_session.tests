@@ -62,7 +62,7 @@ fn is_truthful(tab: BrowserTab) -> Bool {
 }
 
 test "the page says that its books aren't saved just when they aren't" {
-  set_time_limit(120s)
+  set_time_limit(120s)  // A session takes about ten seconds.
   tab = open_sheet(quiet_firm, name: "mine.csv")
   var dice = random.new(each(1, 2, 3, 4))
   for number in 0..14 {
@@ -72,7 +72,7 @@ test "the page says that its books aren't saved just when they aren't" {
 }
 
 test "of two tabs, neither loses the other's work unasked, or stops saving without saying why" {
-  set_time_limit(120s)
+  set_time_limit(120s)  // A session takes about ten seconds.
   tabs = [open_sheet(quiet_firm, name: "mine.csv"), open_tab("/")]
   var dice = random.new(each(1, 2, 3, 4))
 

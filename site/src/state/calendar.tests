@@ -38,7 +38,6 @@ fn ages(tab: BrowserTab) -> Text {
 
 test "current books are aged to today, and a change keeps the day that it was made"
     with Clock = clock_at("2026-06-20T09:00:00Z") {
-  set_time_limit(120s)
   tab = open_sheet(quiet_firm)
   expect as_of(tab) == "Jun 20, 2026" and ages(tab) == "B4 112 B1 112 B2 81 B3 80"
   choose_bar(tab, "client", "Acme")
@@ -77,7 +76,6 @@ test "current books are aged to today, and a change keeps the day that it was ma
 
 test "books with a record that's later than today are as of that record"
     with Clock = clock_at("2026-06-12T09:00:00Z") {
-  set_time_limit(120s)
   tab = open_sheet(quiet_firm)
   expect as_of(tab) == "Jun 15, 2026" and cash(tab) == "$400.00"
   expect ages(tab) == "B4 107 B1 107 B2 76 B3 75"
@@ -87,7 +85,6 @@ test "books with a record that's later than today are as of that record"
 
 test "today is the device's own, and a page that's left open moves on at its midnight"
     with Clock = clock_at("2026-06-21T06:50:30Z") {
-  set_time_limit(120s)
   tab = open_in("America/Los_Angeles")
   wait(9m)
   expect as_of(tab) == "Jun 20, 2026"
@@ -100,7 +97,6 @@ test "today is the device's own, and a page that's left open moves on at its mid
 
 test "write-offs that are confirmed after midnight have the date that the question gave"
     with Clock = clock_at("2026-06-29T18:29:00Z") {
-  set_time_limit(120s)
   tab = open_in("Asia/Kolkata")
   choose_bar(tab, "client", "Acme")
   tab.click(ask)
@@ -120,7 +116,6 @@ test "write-offs that are confirmed after midnight have the date that the questi
 
 test "a change that's dated later than today holds the last stop, until it's undone"
     with Clock = clock_at("2026-06-20T09:00:00Z") {
-  set_time_limit(120s)
   tab = open_sheet(quiet_firm)
   change = Change {
     bill: "B3",
@@ -137,7 +132,6 @@ test "a change that's dated later than today holds the last stop, until it's und
 
 test "a record in a later month is the last stop, and this month is then read to its end"
     with Clock = clock_at("2026-06-20T09:00:00Z") {
-  set_time_limit(120s)
   tab = open_sheet("{quiet_firm}\npayment,2026-08-05,B4,,,,,,,,,,1,")
   expect as_of(tab) == "Aug 5, 2026" and cash(tab) == "$401.00"
   tab.type("As of", "3")

@@ -9,7 +9,6 @@ import ../small_firm { small_firm }
 with test_tabs
 
 test "a question that was left open doesn't discard what another tab has added since" {
-  set_time_limit(120s)
   (ask, agree) = each(("Undo all", "Undo them"), ("Back to the sample", "Discard"))
   tab = open_small_firm()
   add_cut(tab, "B3", "50")
@@ -23,7 +22,6 @@ test "a question that was left open doesn't discard what another tab has added s
 }
 
 test "a cut isn't put on another firm's bill that has the same number" {
-  set_time_limit(120s)
   tab = open_small_firm()
   tab.click("Open bill B3")
   tab.type("Amount", "50")
@@ -35,7 +33,6 @@ test "a cut isn't put on another firm's bill that has the same number" {
 }
 
 test "undo doesn't take back a change that this tab has never shown" {
-  set_time_limit(120s)
   tab = open_small_firm()
   add_cut(tab, "B3", "50")
   var theirs = stored(tab)
@@ -59,7 +56,6 @@ fn with_sheet(text: Str, changes: Str) -> Text {
 }
 
 test "changes to a sheet that can't be read aren't counted in the sample, and can be discarded" {
-  set_time_limit(120s)
   tab = open_stored(with_sheet(small_firm.replace("B2,T3", "B9,T3"), own_payment))
   expect reconciliation(tab) == sample
   expect tab.is_visible("a.csv: Row 4: there's no such bill.")
@@ -71,7 +67,6 @@ test "changes to a sheet that can't be read aren't counted in the sample, and ca
 }
 
 test "whatever is wrong with what's saved, it and the sample leave no mark on each other" {
-  set_time_limit(120s)
   damaged = each(
     "not JSON",
     with_sheet(small_firm, own_payment.replace("100", "0")),
@@ -90,7 +85,6 @@ test "whatever is wrong with what's saved, it and the sample leave no mark on ea
 }
 
 test "a sheet that can't be read is the reason given for refusing a change, even in the past" {
-  set_time_limit(120s)
   remedy = "first open other books, or go back to the sample."
   tab = open_stored(with_sheet("nonsense", ""))
   tab.type("As of", "10")

@@ -37,7 +37,6 @@ test "what was saved before bills could be raised still opens" {
 }
 
 test "a raised bill and its payment are read and written in the form that's already in browsers" {
-  set_time_limit(120s)
   raised = `[{"terms":{"number":"B5","issued":"2026-06-30","basis":"hourly","agreed_by":"Pat"},"entries":["T6"],"events":[{"date":"2026-06-30","action":"payment","cents":4000,"note":"Added by you"}]}]`
   sheet = json.encode(Sheet { name: "a.csv", text: quiet_firm })
   tab = open_stored("\{\"sheet\":{sheet},\"trials\":[],\"raised\":{raised}}")
@@ -51,7 +50,6 @@ test "a raised bill and its payment are read and written in the form that's alre
 }
 
 test "a raised bill says who added it, and undo takes back its changes and then the bill" {
-  set_time_limit(120s)
   tab = open_saved(saved_with([hourly("B2", ["T1", "T2"], events: [payment(70_00)])]))
   add_cut(tab, "B2", "50")
   expect notice(tab) == "You've added 3 changes to these books."
@@ -74,7 +72,6 @@ test "a raised bill says who added it, and undo takes back its changes and then 
 }
 
 test "a raised bill isn't discarded without asking" {
-  set_time_limit(120s)
   saved = saved_with([hourly("B2", ["T1"])])
   tab = open_saved(saved)
   choose_file(tab, waiting_firm)
@@ -91,7 +88,6 @@ test "a raised bill isn't discarded without asking" {
 }
 
 test "a saved bill that no longer fits is left out whole, with its changes" {
-  set_time_limit(120s)
   (number, entry) = each(("B1", "T2"), ("B2", "T6"), ("B2", "T9"), ("B2", "T5"))
   tab = open_saved(saved_with([hourly(number, ["T1", entry], events: [payment(5_00)])]))
   expect reconciliation(tab) == untouched
@@ -107,7 +103,6 @@ test "a saved bill that no longer fits is left out whole, with its changes" {
 }
 
 test "a raised bill takes no changes but its own, even if others were saved under its number" {
-  set_time_limit(120s)
   tab = open_saved(
     saved_with(
       [
@@ -127,13 +122,11 @@ test "a raised bill takes no changes but its own, even if others were saved unde
 }
 
 test "bills on a sheet that can't be read aren't raised in the sample" {
-  set_time_limit(120s)
   tab = open_saved(saved_with([hourly("X", ["T-2003"])], text: "nonsense"))
   expect tab.texts(css("#unbilled h3")) == ["Unbilled work $580,730.00"] and notice(tab) == ""
 }
 
 test "write-offs go on the right raised bill, even if another tab has only just put it back" {
-  set_time_limit(120s)
   terms = Terms { number: "B5", issued: day("2026-03-31"), basis: :hourly, agreed_by: "Pat" }
   saved = saved_with([Raised { terms, entries: ["T7"] }], text: with_old_work)
   tab = open_saved(saved)

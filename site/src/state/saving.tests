@@ -11,7 +11,6 @@ with test_tabs
 fn is_warned(tab: BrowserTab) -> Bool { tab.is_visible(css(".top .unsaved")) }
 
 test "books that couldn't be saved go on saying so while they're changed, until others are saved" {
-  set_time_limit(120s)
   tab = open_tab("/")
   tab.set_storage_full(true)
   choose_file(tab, quiet_firm)
@@ -33,7 +32,6 @@ test "books that couldn't be saved go on saying so while they're changed, until 
 }
 
 test "a payment that found no room is saved with the next one that does" {
-  set_time_limit(120s)
   tab = open_sheet(quiet_firm)
   tab.set_storage_full(true)
   pay(tab, "B3", "10")
@@ -51,7 +49,6 @@ fn is_in_window(tab: BrowserTab, target: Str) -> Bool {
 }
 
 test "on a phone, the warning is in sight wherever a change is added, and offers the download" {
-  set_time_limit(120s)
   tab = open_sheet(quiet_firm)
   tab.resize(320, 568)
   tab.set_storage_full(true)
@@ -90,7 +87,6 @@ fn clients_and_cash(tab: BrowserTab) -> Text {
 }
 
 test "a tab that couldn't save asks before it discards another's payment, and then saves again" {
-  set_time_limit(120s)
   (first, second) = parted_tabs()
   choose_file(first, quiet_firm.replace("Acme", "Zed"))
   expect first.screen().contains("Another tab has changed the books")
@@ -104,7 +100,6 @@ test "a tab that couldn't save asks before it discards another's payment, and th
 }
 
 test "unsaved books can still be changed once another tab has saved, and neither's work is lost" {
-  set_time_limit(120s)
   (first, second) = parted_tabs()
   theirs = second.stored(:local, "books")
   first.click("Open bill B3")
@@ -123,7 +118,6 @@ test "unsaved books can still be changed once another tab has saved, and neither
 }
 
 test "either tab's books can be chosen, even from an open bill, and then both tabs have them" {
-  set_time_limit(120s)
   (button, chosen) =
     each(("Keep these", "Acme Cog $410.00"), ("Show the other tab's", "Acme Bolt $600.00"))
   (first, second) = parted_tabs()
@@ -137,7 +131,6 @@ test "either tab's books can be chosen, even from an open bill, and then both ta
 }
 
 test "agreeing to discard one payment doesn't discard another that this tab hasn't heard of" {
-  set_time_limit(120s)
   (first, second) = parted_tabs()
   one_payment = second.stored(:local, "books")
   pay(second, "B2", "5")
@@ -152,7 +145,6 @@ test "agreeing to discard one payment doesn't discard another that this tab hasn
 }
 
 test "undoing the only unsaved change leaves nothing to warn of, though there's still no room" {
-  set_time_limit(120s)
   tab = open_sheet(quiet_firm)
   tab.set_storage_full(true)
   tab.click("Open bill B3")
@@ -163,7 +155,6 @@ test "undoing the only unsaved change leaves nothing to warn of, though there's 
 }
 
 test "what's on show isn't passed off as saved once the browser's copy has been damaged" {
-  set_time_limit(120s)
   tab = open_sheet(quiet_firm)
   tab.store(:local, "books", "not JSON")
   expect tab.is_visible("Harlow & Finch, a made-up law firm") and tab.count(css(".alert")) == 1
@@ -173,7 +164,6 @@ test "what's on show isn't passed off as saved once the browser's copy has been 
 }
 
 test "a raised bill and its payment are kept over another tab's, which can then undo them" {
-  set_time_limit(120s)
   (first, second) = (open_sheet(quiet_firm), open_tab("/"))
   first.set_storage_full(true)
   first.click("Bill Acme: Lease, led by Pat")
@@ -198,7 +188,6 @@ test "a raised bill and its payment are kept over another tab's, which can then 
 }
 
 test "undoing all that wasn't saved brings in the other tab's books, with no question" {
-  set_time_limit(120s)
   (first, second) = (open_sheet(quiet_firm), open_tab("/"))
   first.set_storage_full(true)
   first.click("Open bill B3")

@@ -51,7 +51,6 @@ test "ages are as of the slider's day" {
 }
 
 test "ages follow the filters, and not the step or the approver" {
-  set_time_limit(120s)
   tab = open_sheet("{waiting_firm}\nentry cut,2026-06-20,B1,T7,,,,,,,,,,10,Quinn")
   tab.click("Show losses under who approved them")
   tab.click("Filter by Quinn")

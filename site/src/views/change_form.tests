@@ -86,7 +86,7 @@ test "a change can't be undone from a month in which it doesn't show" {
 }
 
 test "in the past, nothing on a bill alters what's saved" {
-  set_time_limit(120s)
+  set_time_limit(120s)  // Trying every control can take ten seconds.
   tab = open_small_firm()
   add_cut(tab, "B3", "50")
   saved = tab.stored(:local, "books")
@@ -104,7 +104,6 @@ test "in the past, nothing on a bill alters what's saved" {
 }
 
 test "each kind of cut is under the partner who was chosen to approve it" {
-  set_time_limit(120s)
   tab = open_small_firm()
   tab.click("Open bill B3")
   tab.type("Approved by", "Pat")
@@ -143,7 +142,6 @@ test "two tabs can't both collect the same balance" {
 }
 
 test "undo takes back only the latest change to the open bill" {
-  set_time_limit(120s)
   tab = open_small_firm()
   add_to(tab, "B2", "Write-off", "10")
   pay(tab, "B2", "20")

@@ -31,7 +31,6 @@ fn unpaid(tab: BrowserTab) -> List<Text> {
 }
 
 test "a draft has all of its matter's unbilled work, whatever is chosen, and closing discards it" {
-  set_time_limit(120s)
   tab = open_sheet(waiting_firm)
   saved = tab.stored(:local, "books")
   choose_bar(tab, "task", "Research")
@@ -55,7 +54,6 @@ test "a draft has all of its matter's unbilled work, whatever is chosen, and clo
 }
 
 test "no bill can be raised in the past, or while the saved sheet can't be read" {
-  set_time_limit(120s)
   tab = open_sheet(waiting_firm)
   for month in ["0", "2"] {
     tab.type("As of", month)
@@ -70,7 +68,6 @@ test "no bill can be raised in the past, or while the saved sheet can't be read"
 }
 
 test "an hourly bill opens once it's raised, and leaves out what was held back" {
-  set_time_limit(120s)
   tab = open_draft()
   tab.click("Bill T4, Bo")
   expect amounts(tab)[3] == "$400.00 |  | Held back"
@@ -98,7 +95,6 @@ fn may(tab: BrowserTab) -> List<Text> {
 }
 
 test "an earlier month reads just as it did, down to the order of rows that tie" {
-  set_time_limit(120s)
   tab = open_sheet(waiting_firm)
   before = may(tab)
   tab.click("Show the latest month")
@@ -110,7 +106,6 @@ test "an earlier month reads just as it did, down to the order of rows that tie"
 }
 
 test "a fixed fee previews its gains or overruns, which go under whoever agreed it" {
-  set_time_limit(120s)
   tab = open_draft()
   expect tab.value("Agreed by") == "Pat"
   tab.type("Terms", "Fixed fee")
@@ -138,7 +133,6 @@ fn expect_refusal(tab: BrowserTab, reason: Str) {
 }
 
 test "a used or blank number, a bad fee and an empty bill are each refused, with the reason" {
-  set_time_limit(120s)
   tab = open_draft()
   tab.type("Bill number", " B1 ")
   expect_refusal(tab, "Another bill already has that number.")
@@ -161,7 +155,6 @@ fn expect_both_bills(tab: BrowserTab) {
 }
 
 test "raised bills are cut and paid, outlast a reload and a download, and are undone" {
-  set_time_limit(180s)
   tab = open_draft()
   tab.click("Bill T4, Bo")
   tab.click("Raise the bill")
@@ -195,7 +188,6 @@ test "raised bills are cut and paid, outlast a reload and a download, and are un
 }
 
 test "raised bills are downloaded by date and number, and listed by age and amount" {
-  set_time_limit(120s)
   tab = open_sheet("{quiet_firm}\ntime,2026-06-09,,T7,Acme,Lease,Pat,Bo,Associate,Advice,2,100,,")
   for number in ["B9", "B10"] {
     tab.click(bill_acme)
@@ -212,7 +204,6 @@ test "raised bills are downloaded by date and number, and listed by age and amou
 }
 
 test "two tabs can't both bill the same work, even if one hasn't heard of the other's bill" {
-  set_time_limit(120s)
   (first, second) = (open_draft(), open_tab("/"))
   second.click(bill_acme)
   second.type("Bill number", "B3")
@@ -239,7 +230,6 @@ fn expect_billed_elsewhere(tab: BrowserTab) {
 }
 
 test "a draft waits to be updated when another tab bills some of it, and closes with its books" {
-  set_time_limit(120s)
   (first, second) = (open_draft(), open_tab("/"))
   second.click(bill_acme)
   second.type("Bill number", "B3")
@@ -256,7 +246,6 @@ test "a draft waits to be updated when another tab bills some of it, and closes 
 }
 
 test "a bill can be raised by keyboard, and a second press of Enter doesn't undo it" {
-  set_time_limit(120s)
   tab = open_sheet(waiting_firm)
   tab.resize(360, 800)
   tab.press_in(css("#unbilled .band:last-child"), "space")
@@ -280,7 +269,6 @@ test "a bill can be raised by keyboard, and a second press of Enter doesn't undo
 }
 
 test "billing the sample's oldest matter leaves little that's over 90 days" {
-  set_time_limit(120s)
   tab = open_tab("/")
   tab.click("Bill Lumen Studios: Rights dispute, led by Tomás Ortega")
   expect tab.is_visible("74 of 74 entries ticked") and totals(tab).ends_with("Price $130,858.96")

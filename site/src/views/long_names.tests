@@ -28,7 +28,6 @@ fn expect_amounts_in_reach(tab: BrowserTab, table: Str, screen_width: Int) {
 }
 
 test "a long task doesn't hide a bill's amounts, or the shares of a cut, on a phone" {
-  set_time_limit(120s)
   (task, width) = (each(long_task, "W".repeat(60)), each(390, 320))
   tab = open_sheet(quiet_firm.replace("Research", task))
   tab.resize(width, 800)
@@ -39,7 +38,7 @@ test "a long task doesn't hide a bill's amounts, or the shares of a cut, on a ph
 }
 
 test "no name hides an amount in any table, on a narrow screen or a wide one" {
-  set_time_limit(180s)
+  set_time_limit(180s)  // Scrolling through seven tables takes about ten seconds.
   (long, width) = (each(long_task, "W".repeat(200)), each(320, 1000))
 
   // B1 has the widest amounts that a fee can have, and a cut that names an entry and a partner.

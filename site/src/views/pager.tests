@@ -20,7 +20,6 @@ fn has_pages(tab: BrowserTab, rows: Str) -> Bool {
 }
 
 test "a draft and its bill have pages with 101 entries, and not with 100" {
-  set_time_limit(120s)
   count = each(100, 101)
   tab = open_with_work_on(List.filled(count - 1, Text("Lease")))
   tab.click("Bill Acme: Lease, led by Pat")
@@ -44,7 +43,6 @@ test "a list by age keeps its controls once a longer page has all of its rows" {
 }
 
 test "the table of people has controls just while its rows don't fit the chosen page" {
-  set_time_limit(120s)
   work = List.filled_by(24, i => "time,2026-06-10,,U{i},Cove,Will,Pat,P{i},Trainee,Advice,1,100,,")
   tab = open_sheet("{quiet_firm}\n{work.join("\n")}")
   tab.type(css("#people select"), "10")

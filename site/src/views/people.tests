@@ -82,7 +82,6 @@ test "a keyboard can find exactly what a partner approved at a step" {
 }
 
 test "every figure that a pointer finds in the table is there for a keyboard that chooses its row" {
-  set_time_limit(120s)
   tab = open_sheet(agreed_by_others)
   if each(false, true) { tab.click(switch) }
   for i, name in tab.texts(css("#people .name")) {

@@ -38,7 +38,6 @@ fn write_off_as_quinn(tab: BrowserTab) {
 }
 
 test "the question lists the client's old bills, and cancelling changes nothing" {
-  set_time_limit(120s)
   tab = open_acme()
   saved = tab.stored(:local, "books")
   expect hint(tab) == "Acme owes $900.00 on bills over 90 days old."
@@ -63,7 +62,6 @@ fn expect_written_off(tab: BrowserTab) {
 }
 
 test "the write-offs are shared as usual, and outlast a reload and a download" {
-  set_time_limit(180s)
   tab = open_acme()
   write_off_as_quinn(tab)
   expect losses(tab) == ["Bo", "$600", "Ann", "$300"]
@@ -82,7 +80,6 @@ test "the write-offs are shared as usual, and outlast a reload and a download" {
 }
 
 test "each write-off is one of your changes, and is undone by itself" {
-  set_time_limit(120s)
   tab = open_acme()
   write_off_as_quinn(tab)
   expect notice(tab) == "You've added 2 changes to these books."
@@ -101,7 +98,6 @@ test "each write-off is one of your changes, and is undone by itself" {
 }
 
 test "other filters, a step and a band make no difference" {
-  set_time_limit(120s)
   tab = open_acme()
   choose_bar(tab, "task", "Research")
   choose_band(tab, "unpaid", "61–90 days")
@@ -114,7 +110,6 @@ test "other filters, a step and a band make no difference" {
 }
 
 test "it needs just one client, the latest month and books that can be read, and says so" {
-  set_time_limit(120s)
   choose_one = "Choose one client to write off its old bills."
 
   // The payment puts May on the slider.
@@ -136,7 +131,6 @@ test "it needs just one client, the latest month and books that can be read, and
 }
 
 test "nothing is written off if another tab has paid since, even if this one hasn't heard" {
-  set_time_limit(120s)
   (first, second) = (open_acme(), open_tab("/"))
   before = first.stored(:local, "books") else ""
   first.click(ask)
@@ -160,7 +154,6 @@ test "nothing is written off if another tab has paid since, even if this one has
 }
 
 test "a question isn't acted on once another tab has confirmed it too, or opened other books" {
-  set_time_limit(120s)
   (first, second) = (open_acme(), open_tab("/"))
   first.click(ask)
   if each(false, true) {
@@ -176,7 +169,6 @@ test "a question isn't acted on once another tab has confirmed it too, or opened
 }
 
 test "old unbilled work stays, and both the question and the panel say so" {
-  set_time_limit(120s)
   stays = "Its $200.00 of unbilled work over 90 days old stays, because unbilled work is never counted as lost. To give up on that, bill it, and write it off on that bill."
   tab = open_acme(sheet: with_old_work)
   tab.click(ask)
@@ -189,7 +181,6 @@ test "old unbilled work stays, and both the question and the panel say so" {
 }
 
 test "an old bill that you raised is written off with the others" {
-  set_time_limit(120s)
   terms = Terms { number: "B5", issued: day("2026-03-31"), basis: :hourly, agreed_by: "Pat" }
   sheet = Sheet { name: "a.csv", text: with_old_work }
   tab = open_saved(Saved { sheet, raised: [Raised { terms, entries: ["T7"] }] })
@@ -200,7 +191,6 @@ test "an old bill that you raised is written off with the others" {
 }
 
 test "a long list has pages, and all of it is counted and written off" {
-  set_time_limit(120s)
   bills = List.filled_by(
     99,
     i => "time,2026-03-02,C{i},U{i},Acme,Lease,Pat,Bo,Associate,Advice,1,100,,\nbill,2026-03-02,C{i},,,,,,,,,,,",
@@ -219,7 +209,6 @@ test "a long list has pages, and all of it is counted and written off" {
 }
 
 test "it works by keyboard on a phone, and a second press of Enter only cancels" {
-  set_time_limit(120s)
   tab = open_acme()
   tab.resize(360, 800)
   tab.press_in(ask, "enter")
@@ -239,7 +228,6 @@ test "it works by keyboard on a phone, and a second press of Enter only cancels"
 }
 
 test "the sample's Calder Shipping has one old bill" {
-  set_time_limit(120s)
   tab = open_tab("/")
   choose_bar(tab, "client", "Calder Shipping")
   tab.click(ask)
