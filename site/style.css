@@ -81,6 +81,29 @@ hgroup { overflow-wrap: anywhere; }
   background: var(--fill);
 }
 
+/* A dialog that may fill all but the edge of the window. Each sets its own width. */
+.roomy {
+  --background: var(--popover);
+  max-width: calc(100vw - 1.5rem);
+  max-height: calc(100dvh - 1.5rem);
+}
+
+/* A form whose fields and button share a line, over a hint. Each sets its own --field-width. */
+.form-bar {
+  display: flex;
+  flex-flow: row wrap;
+  align-items: end;
+  gap: 0.4rem 0.75rem;
+  max-width: none;
+  padding: 0.75rem 1rem;
+  border-radius: 8px;
+  background: var(--paper);
+}
+
+.form-bar > label { flex: 1 1 var(--field-width); min-width: 0; }
+.form-bar > button { align-self: end; }
+.form-bar > small { flex-basis: 100%; }
+
 /* A pinned column covers the others as they scroll, so its names wrap to leave room for any amount. */
 .pinned-name {
   width: max-content;

@@ -32,8 +32,8 @@ def expect(tab, name, figures, is_saved):
 
 def pay(tab, bill, amount):
     tab.click(f"Open bill {bill}")
-    tab.fill(".change select", "payment")
-    tab.fill(".change input", amount)
+    tab.fill(".form-bar select", "payment")
+    tab.fill(".form-bar input", amount)
     tab.click("Add to the bill")
     tab.click("Close")
 

@@ -35,7 +35,7 @@ with fresh_browser() as browser:
         tab.load()
     with step("opening the bill and adding a cut", tab, trimmed):
         tab.click("Open bill B1")
-        tab.fill(".change input", "100")
+        tab.fill(".form-bar input", "100")
         tab.click("Add to the bill")
     with step("reloading with the cut", tab, trimmed):
         tab.load()

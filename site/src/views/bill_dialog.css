@@ -1,17 +1,4 @@
-.bill {
-  --background: var(--popover);
-  width: 80rem;
-  max-width: calc(100vw - 1.5rem);
-  max-height: calc(100dvh - 1.5rem);
-}
-
-header {
-  display: flex;
-  flex-wrap: nowrap;
-  align-items: start;
-  justify-content: space-between;
-  gap: 1rem;
-}
+.bill { width: 80rem; }
 
 li b, li small { overflow-wrap: anywhere; }
 

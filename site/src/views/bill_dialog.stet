@@ -12,6 +12,7 @@ import ../state/library
 import ../state/saving
 import ./bill_lines { BillLines }
 import ./change_form { Answers, ChangeForm }
+import ./dialog_header { DialogHeader }
 import ./unsaved { Unsaved }
 
 pub view BillDialog(bill: Bill, on.close) {
@@ -29,12 +30,14 @@ pub view BillDialog(bill: Bill, on.close) {
     if editing.submit(:add([change]), saving.copies) { @answers.amount = "" }
   }
 
-  <Dialog class="bill" aria-label="Bill {bill.terms.number}" on.close={on.close()}>
-    <header>
-      <hgroup>
-        <h2>"{bill.matter().client}: {bill.matter().title}"</h2>
-        <p>"Bill {bill.terms.number} in full, issued {short_date(bill.terms.issued)}"</p>
-      </hgroup>
+  <Dialog class="roomy bill" aria-label="Bill {bill.terms.number}" on.close={on.close()}>
+    // A bill opens as it's raised, and a second press of Enter mustn't land on Undo.
+    <DialogHeader
+      title="{bill.matter().client}: {bill.matter().title}"
+      detail="Bill {bill.terms.number} in full, issued {short_date(bill.terms.issued)}"
+      starts_on_close={@is_raised}
+      on.close={on.close()}
+    >
       if @added_count > 0 and editing.lock == :unlocked {
         <button
           class="end"
@@ -44,11 +47,7 @@ pub view BillDialog(bill: Bill, on.close) {
           <Icon name={icons.undo_2}/>"Undo"
         </button>
       }
-      // A bill opens as it's raised, and a second press of Enter mustn't land on Undo.
-      <button class="ghost icon" aria-label="Close" autofocus={@is_raised} on.click={on.close()}>
-        <Icon name={icons.x}/>
-      </button>
-    </header>
+    </DialogHeader>
     <Unsaved/>
     <div class="halves">
       <ol

@@ -26,7 +26,7 @@ pub fn Answers.action(self) -> Action {
 pub view ChangeForm(edit answers: Answers, lines: [Trail], preview: Preview, on.add) {
   live owed = total_owed(lines)
 
-  <form class="change" on.submit={on.add()}>
+  <form class="form-bar" on.submit={on.add()}>
     <label>
       "Try a change"
       <select value={edit @answers.kind}>

@@ -1,5 +1,4 @@
 // Draws up a bill for a matter's unbilled work.
-import icons { Icon }
 import widgets/dialog { Dialog }
 import ../rules/drafts { Draft, Pricing }
 import ../rules/entries { Matter }
@@ -9,6 +8,7 @@ import ../state/dashboard
 import ../state/editing
 import ../state/library
 import ../state/saving
+import ./dialog_header { DialogHeader }
 import ./draft_lines { DraftLines }
 import ./unsaved { Unsaved }
 
@@ -23,20 +23,14 @@ pub view DraftDialog(matter: Matter, on.close) {
     dashboard.open_bill(bill.terms.number)
   }
 
-  <Dialog class="draft" aria-label="Draft bill" on.close={on.close()}>
-    <header>
-      <hgroup>
-        <h2>"{matter.client}: {matter.title}"</h2>
-        <p>
-          "A draft bill, to be dated {short_date(calendar.day)}, for the matter led by {matter.partner}. It has all of that matter's unbilled entries, whatever the filters or the band."
-        </p>
-      </hgroup>
-      <button class="ghost icon" aria-label="Close" on.click={on.close()}>
-        <Icon name={icons.x}/>
-      </button>
-    </header>
+  <Dialog class="roomy draft" aria-label="Draft bill" on.close={on.close()}>
+    <DialogHeader
+      title="{matter.client}: {matter.title}"
+      detail="A draft bill, to be dated {short_date(calendar.day)}, for the matter led by {matter.partner}. It has all of that matter's unbilled entries, whatever the filters or the band."
+      on.close={on.close()}
+    />
     <Unsaved/>
-    <form class="terms" on.submit={raise()}>
+    <form class="form-bar" on.submit={raise()}>
       <label>
         "Bill number"
         <input autocomplete="off" aria-describedby="draft-hint" value={edit @draft.number}/>

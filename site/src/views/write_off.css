@@ -3,12 +3,7 @@
 p { font-size: 0.82rem; }
 p, h2 { overflow-wrap: anywhere; }
 
-.question {
-  --background: var(--popover);
-  width: 36rem;
-  max-width: calc(100vw - 1.5rem);
-  max-height: calc(100dvh - 1.5rem);
-}
+.question { width: 36rem; }
 
 .bills { max-height: max(8rem, 100dvh - 34rem); font-size: 0.85rem; }
 .bills :global(:is(th, td)) { height: auto; padding: 0.4rem; }

@@ -108,7 +108,7 @@ view Confirm(found: OldMoney, approvers: [Text], on.confirm: Text, on.close) {
   )
 
   <AlertDialog
-    class="question"
+    class="roomy question"
     aria-labelledby="write-off-title"
     aria-describedby="write-off-totals"
     on.close={on.close()}
