@@ -11,6 +11,8 @@
   scroll-padding-top: 5rem;
 }
 
+/* Whatever is scrolled to, such as a focused field, has to stop clear of the toolbar and the warning.
+   At their tallest, on a phone with the choice between two tabs' books, they take nearly 12rem. */
 :root:has(.unsaved), dialog:has(.unsaved) { scroll-padding-top: 12rem; }
 
 @media (prefers-reduced-motion: reduce) {
@@ -103,6 +105,8 @@ hgroup { overflow-wrap: anywhere; }
 .form-bar > label { flex: 1 1 var(--field-width); min-width: 0; }
 .form-bar > button { align-self: end; }
 .form-bar > small { flex-basis: 100%; }
+
+.wrap-headings th, .wrap-headings th * { white-space: normal; line-height: 1.15; }
 
 /* A pinned column covers the others as they scroll, so its names wrap to leave room for any amount. */
 .pinned-name {

@@ -38,7 +38,6 @@ h3 {
 
 .waiting { font-size: 0.85rem; }
 .waiting :global(:is(th, td)) { height: auto; padding: 0.3rem 0.4rem; }
-.waiting :global(th), .waiting :global(th *) { white-space: normal; line-height: 1.15; }
 .waiting :global(td.wrap) { min-width: 6rem; }
 .matter { display: grid; line-height: 1.25; overflow-wrap: anywhere; }
 .matter small { font-size: 0.75rem; }

@@ -6,6 +6,7 @@ import ../state/calendar
 import ../state/dashboard
 import ../state/editing
 import ../state/library
+import ./pager { Pager }
 import ./write_off { WriteOff }
 
 table Stage | title: Str      | color: Literal  | nothing: Str {
@@ -89,13 +90,15 @@ view Aged(stage: Stage, waiting: [Waiting]) {
       label={stage.title}
       empty={stage.nothing}
       cards={false}
-      class="waiting"
+      class="waiting wrap-headings"
     >
       view cell(row, field) { <Cell row={row} field={field}/> }
     </data_table.Table>
-    if @listed.size > first_page.page_size {
-      <data_table.Footer table={@table} label="Pages of {stage.title.lower_ascii()}"/>
-    }
+    <Pager
+      table={@table}
+      label="Pages of {stage.title.lower_ascii()}"
+      usual_size={first_page.page_size}
+    />
   </div>
 }
 

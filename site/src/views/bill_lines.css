@@ -1,6 +1,5 @@
 .lines { max-height: max(16rem, 100dvh - 24rem); font-size: 0.82rem; }
 .lines :global(td) { height: auto; padding: 0.25rem 0.4rem; }
-.lines :global(th), .lines :global(th *) { white-space: normal; line-height: 1.15; }
 .who { display: grid; line-height: 1.25; }
 .who small { font-size: 0.72rem; }
 

@@ -5,6 +5,7 @@ import ../rules/steps { Step }
 import ../rules/totals { total }
 import ../rules/trails { Trail }
 import ./amount { Amount }
+import ./pager { Pager }
 
 // `shares` is how a change that's being typed would land, and is empty if there's none.
 pub view BillLines(lines: List<Trail>, shares: List<Int>) {
@@ -24,7 +25,7 @@ pub view BillLines(lines: List<Trail>, shares: List<Int>) {
       label="Entries on this bill"
       id="lines"
       cards={false}
-      class="lines pin-first"
+      class="lines pin-first wrap-headings"
     >
       view cell(row, field) {
         if Step.from_name(field) is some(step) {
@@ -42,9 +43,7 @@ pub view BillLines(lines: List<Trail>, shares: List<Int>) {
         }
       }
     </data_table.Table>
-    if @table.page_count > 1 {
-      <data_table.Footer table={@table} label="Pages of entries"/>
-    }
+    <Pager table={@table} label="Pages of entries"/>
   </div>
 }
 

@@ -8,6 +8,7 @@ import ../rules/steps { Step }
 import ../rules/totals { total }
 import ../state/calendar
 import ./amount { Amount }
+import ./pager { Pager }
 
 const first_page = data_table.Query { page_size: 100 }
 
@@ -77,9 +78,7 @@ pub view DraftLines(edit draft: Draft) {
         }
       }
     </data_table.Table>
-    if @rows.size > first_page.page_size {
-      <data_table.Footer table={@table} label="Pages of entries"/>
-    }
+    <Pager table={@table} label="Pages of entries" usual_size={first_page.page_size}/>
   </div>
 }
 

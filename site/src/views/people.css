@@ -14,7 +14,6 @@
 .on { color: var(--foreground); }
 .heat-map :global(td) { height: auto; padding-block: 2px; border: 0; }
 .heat-map :global(td:has(.heat)) { width: 12%; padding-inline: 2px; }
-.heat-map :global(th), .heat-map :global(th *) { white-space: normal; line-height: 1.15; }
 .heat-map :global(th button) { height: auto; min-height: 2.6rem; text-align: right; }
 
 .heat {

@@ -8,6 +8,7 @@ import ../rules/people { Person, approvers, workers }
 import ../rules/steps { Step }
 import ../rules/totals { Lens }
 import ../state/dashboard
+import ./pager { Pager }
 
 var is_by_approver = false
 
@@ -48,13 +49,11 @@ pub view People() {
       label="Losses by person"
       empty="Nothing has been lost here."
       cards={false}
-      class="heat-map pin-first"
+      class="heat-map pin-first wrap-headings"
     >
       view cell(row, field) { <Cell row={row} field={field}/> }
     </data_table.Table>
-    if @table.page_count > 1 {
-      <data_table.Footer table={@table} label="Pages of people"/>
-    }
+    <Pager table={@table} label="Pages of people"/>
     if @is_by_approver {
       <small class="muted">
         "Discounts and overruns are under the partner who agreed the rates or the fee."

@@ -1,5 +1,6 @@
 .unsaved {
   position: sticky;
+  /* In a dialog, 0 would stick below its 1.5rem of padding, with text scrolling by in the gap. */
   top: -1rem;
   z-index: 5;
   flex: none;

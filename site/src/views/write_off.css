@@ -7,7 +7,6 @@ p, h2 { overflow-wrap: anywhere; }
 
 .bills { max-height: max(8rem, 100dvh - 34rem); font-size: 0.85rem; }
 .bills :global(:is(th, td)) { height: auto; padding: 0.4rem; }
-.bills :global(th), .bills :global(th *) { white-space: normal; line-height: 1.15; }
 .bills :global(td.wrap) { min-width: 6rem; overflow-wrap: anywhere; }
 
 dl { display: flex; flex-wrap: wrap; gap: 0.5rem 2rem; padding: 0.75rem 1rem; border-radius: 8px; background: var(--paper); }

@@ -9,6 +9,7 @@ import ../state/dashboard
 import ../state/editing
 import ../state/library
 import ../state/saving
+import ./pager { Pager }
 import ./unsaved { Unsaved }
 
 const first_page = data_table.Query { page_size: 100 }
@@ -123,7 +124,12 @@ view Confirm(found: OldMoney, approvers: [Text], on.confirm: Text, on.close) {
     </hgroup>
     <Unsaved/>
     <div id="old-bills" class="stack">
-      <data_table.Table table={@table} label="Bills to write off" cards={false} class="bills">
+      <data_table.Table
+        table={@table}
+        label="Bills to write off"
+        cards={false}
+        class="bills wrap-headings"
+      >
         view cell(row, field) {
           match field {
             "bill" => "{row.bill else ""}"
@@ -133,9 +139,7 @@ view Confirm(found: OldMoney, approvers: [Text], on.confirm: Text, on.close) {
           }
         }
       </data_table.Table>
-      if found.unpaid.size > first_page.page_size {
-        <data_table.Footer table={@table} label="Pages of bills to write off"/>
-      }
+      <Pager table={@table} label="Pages of bills to write off"/>
     </div>
     <div id="write-off-totals" class="stack">
       <dl>
