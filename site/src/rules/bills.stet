@@ -18,6 +18,9 @@ pub data Terms { number: Text, issued: Date, basis: Basis, agreed_by: Text }
 pub Basis is Json
 pub Terms is Json
 
+// In the books, bills go by date, and then by number as text, so B10 comes before B9.
+pub fn Terms.sort_key(self) -> (Date, Str) { (@issued, @number[..]) }
+
 // The lines are as the terms price them, before anything has been cut or paid.
 pub spec fn is_priced(lines: [Trail], terms: Terms) -> Bool {
   match terms.basis {

@@ -62,7 +62,7 @@ fn unbilled_first(trails: [Trail]) -> List<Trail> {
   claim is_permutation(result, trails) and is_unbilled_first(result, trails)
 
   waiting = trails.filter(trail => trail.bill is none)
-  waiting.sorted_by(trail => (trail.entry.date, trail.entry.id[..]))
+  waiting.sorted_by(trail => trail.entry.sort_key())
     + trails.filter(trail => trail.bill is not none)
 }
 

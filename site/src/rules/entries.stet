@@ -36,6 +36,9 @@ pub data Entry {
 } where standard_rate >= least_standard_rate and agreed_rate <= standard_rate
 
 // Entries go by date, and then by id as text, so T10 comes before T2.
+pub fn Entry.sort_key(self) -> (Date, Str) { (@date, @id[..]) }
+
+// The same order, spelled out apart from the key that it checks.
 pub spec fn is_in_order(entries: [Entry]) -> Bool {
   every i in 1..entries.size {
     (first, second) = (entries[i - 1], entries[i])
@@ -46,7 +49,7 @@ pub spec fn is_in_order(entries: [Entry]) -> Bool {
 pub fn in_order(entries: [Entry]) -> List<Entry> {
   claim is_permutation(result, entries) and is_in_order(result)
 
-  entries.sorted_by(entry => (entry.date, entry.id[..]))
+  entries.sorted_by(entry => entry.sort_key())
 }
 
 // A value is rounded to the nearest cent, and a half goes up.

@@ -111,9 +111,7 @@ pub fn raise(edit books: Books, terms: Terms, ids: [Text]) fails Obstacle {
   books.unbilled.retain(entry => not billed.has(entry.id))
 
   // It goes where a sheet would put it, since the books' order decides between leads that tie.
-  at = books.bills.count(
-    other => (other.terms.issued, other.terms.number[..]) < (terms.issued, terms.number[..])
-  )
+  at = books.bills.count(other => other.terms.sort_key() < terms.sort_key())
   books.bills.insert(at, bill)
   prove every day: Date {
     if day < terms.issued {

@@ -56,7 +56,7 @@ fn put_work_on_bills(times: [Row], bills: [Row]) -> Books {
   }
 
   // Where leads or a table's rows tie, the books' order decides, so it mustn't be the sheet's.
-  books.bills.sort_by(bill => (bill.terms.issued, bill.terms.number[..]))
+  books.bills.sort_by(bill => bill.terms.sort_key())
   books.unbilled = in_order(books.unbilled)
   books
 }
