@@ -231,6 +231,7 @@ pub proof fn confirming(was: Books, client: Text, day: Date, approver: Text) {
   prove are_owed(was, made, day)
   none_is_left_out(was, done.books, made, made.size, done.misfits, day)
   all_are_taken(was, done.books, made, client, day, approver)
+  earlier_days_stand(was, done.books, client, day, approver)
   bills_lose_it(was.bills, done.books.bills, client, day, approver)
   order_is_no_matter(
     was.trails(day),

@@ -157,6 +157,15 @@ proof fn all_are_taken(
   }
 }
 
+proof fn earlier_days_stand(was: Books, now: Books, client: Text, day: Date, approver: Text) {
+  require is_written_off(was, now, client, day, approver)
+  claim every earlier: Date {
+    every i, bill in was.bills {
+      earlier >= day or now.bills[i].events_by(earlier) == bill.events_by(earlier)
+    }
+  }
+}
+
 // A bill's gain is settled by its terms, and no event alters it.
 proof fn gain_is_fixed(lines: [Trail], bill: Bill, events: [Event]) {
   require bill.is_work_of(lines) and bills.is_settled(lines, bill.terms, events)
