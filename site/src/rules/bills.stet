@@ -164,6 +164,7 @@ fn Bill.settle(self, day: Date) -> List<Trail> {
   claim passes_audit(result, self, @events_by(day))
 
   if day >= @latest_date() {
+    // The kept lines were settled by the rules, so they pass the audit too.
     proof audit.settled_lines_pass(@lines, self, @events)
     return @lines
   }

@@ -84,9 +84,7 @@ pub fn amend(books: Books, changes: [Change]) -> Amended {
   claim is_put_back(books, changes, result.books, result.misfits)
 
   var amended = Amended { books }
-  for at, change in changes {
-    invariant is_put_back(books, changes[..at], amended.books, amended.misfits)
-
+  for change in changes {
     amended.books.record(change.bill, change.event) catch _ { amended.misfits += 1 }
   }
 

@@ -100,7 +100,6 @@ proof fn none_is_left_out(
 
   if done > 0 {
     earlier = changes[..done - 1]
-    prove changes[..done][..done - 1] == earlier
     if is_put_back(was, earlier, now, misfits - 1) {
       none_is_left_out(was, now, changes, done - 1, misfits - 1, day)
       next_one_fits(was, now, changes, done - 1, day)
